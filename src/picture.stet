@@ -1,0 +1,30 @@
+// What the coordinator knows at the start of a round. Repairs and trims are decided from this.
+import ./messages { Round }
+import ./placement { Need, NodeId, Positive, RackId, Site }
+
+// A node is missing when no new report has come from it for too long.
+pub data Host {
+  rack: RackId,
+  transfer_limit: Positive,
+  is_present: Bool,
+  is_retiring: Bool,
+  stored: Size,  // How many blocks it last reported.
+}
+
+// A finished copy on a node that's present.
+pub data KnownCopy {
+  site: Site,
+  is_retiring: Bool,
+  as_of: Round,  // The report that listed it was written after this round's orders arrived.
+}
+
+pub data Block { need: Need, chunks: Positive, copies: List<KnownCopy> }
+
+pub data Picture { hosts: List<Host>, blocks: List<Block> }
+
+// A retiring node's copy can be read, but doesn't go toward what the block needs.
+pub fn Block.staying(self) -> List<Site> {
+  @copies.filter(held => not held.is_retiring).map(held => held.site)
+}
+
+pub fn Block.is_on(self, node: NodeId) -> Bool { @copies.any(held => held.site.node == node) }

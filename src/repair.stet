@@ -1,0 +1,244 @@
+// Decides which copies are made in a round.
+import ./messages { Transfer }
+import ./picture { Picture }
+import ./placement { BlockId, NodeId, Site, distinct_racks, rack_count }
+
+pub spec fn load(transfers: [Transfer], node: Int) -> Int {
+  transfers.count(transfer => transfer.source == node or transfer.target == node)
+}
+
+spec fn has_room(known: Picture, running: [Transfer], node: NodeId) -> Bool {
+  node < known.hosts.size and load(running, node) < known.hosts[node].transfer_limit
+}
+
+spec fn holds(known: Picture, block: BlockId, node: NodeId) -> Bool {
+  block < known.blocks.size and known.blocks[block].copies.any(held => held.site.node == node)
+}
+
+spec fn destination(known: Picture, node: NodeId) -> Site {
+  Site { node, rack: if node < known.hosts.size { known.hosts[node].rack } else { 0 } }
+}
+
+// Where the block will be if its transfers finish. This only keeps a repair from being ordered
+// twice. An unfinished copy has no say in how urgent a block is, or in trimming.
+spec fn expected_sites(known: Picture, running: [Transfer], block: BlockId) -> [Site] {
+  if block >= known.blocks.size { return [] }
+  known.blocks[block].copies.filter(held => not held.is_retiring).map(held => held.site)
+    + running
+      .filter(transfer => transfer.block == block)
+      .map(transfer => destination(known, transfer.target))
+}
+
+spec fn is_target(known: Picture, running: [Transfer], block: BlockId, node: NodeId) -> Bool {
+  if block >= known.blocks.size or not has_room(known, running, node) { return false }
+  host = known.hosts[node]
+  need = known.blocks[block].need
+  sites = expected_sites(known, running, block)
+  adds_a_copy = sites.size < need.copies
+  adds_a_rack = distinct_racks(sites) < need.racks and not sites.any(site => site.rack == host.rack)
+  host.is_present
+    and not host.is_retiring
+    and not holds(known, block, node)
+    and not sites.any(site => site.node == node)
+    and (adds_a_copy or adds_a_rack)
+}
+
+// A repair can start if a node with a known copy has room for another transfer, and so does one
+// that's present and staying, where a copy would give the block something that it lacks.
+pub spec fn can_start(known: Picture, running: [Transfer], repair: Transfer) -> Bool {
+  holds(known, repair.block, repair.source)
+    and has_room(known, running, repair.source)
+    and is_target(known, running, repair.block, repair.target)
+}
+
+pub type Plan {
+  pub readonly known: Picture,
+  pub readonly transfers: List<Transfer>,
+  busy: List<Size>,  // How many of the transfers each node takes part in.
+}
+  claim @busy.size == @known.hosts.size
+  claim every node, count in @busy { count == load(@transfers, node) }
+
+  // No node takes part in more transfers than its limit.
+  claim every node, host in @known.hosts { load(@transfers, node) <= host.transfer_limit }
+
+pub fn Plan.new(take known: Picture) -> Plan {
+  claim result.known == old known and result.transfers.is_empty()
+
+  busy = List.filled(known.hosts.size, Size(0))
+  Plan { known, transfers: [], busy }
+}
+
+fn Plan.expected(self, block: BlockId) -> List<Site> {
+  claim result == expected_sites(@known, @transfers, block)
+
+  @known.blocks[block].staying()
+    + @transfers
+      .filter(transfer => transfer.block == block)
+      .map(transfer => Site { node: transfer.target, rack: @known.hosts[transfer.target].rack })
+}
+
+fn Plan.is_free(self, node: NodeId) -> Bool {
+  claim result == has_room(@known, @transfers, node)
+
+  @busy[node] < @known.hosts[node].transfer_limit
+}
+
+fn Plan.would_help(self, block: BlockId, expected: [Site], node: NodeId) -> Bool {
+  proved require expected == expected_sites(@known, @transfers, block)
+  claim result == is_target(@known, @transfers, block, node)
+
+  host = @known.hosts[node]
+  if not @is_free(node) or not host.is_present or host.is_retiring { return false }
+  if @known.blocks[block].is_on(node) or expected.any(site => site.node == node) { return false }
+  need = @known.blocks[block].need
+  expected.size < need.copies
+    or (not expected.any(site => site.rack == host.rack) and rack_count(expected) < need.racks)
+}
+
+fn Plan.add(edit self, transfer: Transfer) {
+  proved require can_start(@known, @transfers, transfer)
+  claim @known == old @known and @transfers == old @transfers + [transfer]
+
+  @transfers.push(transfer)
+  @busy[transfer.source] += 1
+  @busy[transfer.target] += 1
+}
+
+// Keeps a transfer from the last round if it could start now. So it's dropped once it has finished,
+// an end has gone missing, its source has lost the block, or the block no longer needs it.
+pub fn Plan.carry_over(edit self, transfer: Transfer) -> Bool {
+  claim result == can_start(@known, old @transfers, transfer)
+  claim @known == old @known
+  claim @transfers == if result { old @transfers + [transfer] } else { old @transfers }
+
+  is_wanted = @known.blocks[transfer.block].is_on(transfer.source)
+    and @is_free(transfer.source)
+    and @would_help(transfer.block, @expected(transfer.block), transfer.target)
+  if is_wanted { @add(transfer) }
+  is_wanted
+}
+
+// Reads from the least busy holder. Writes to a new rack if it can, and then to the emptiest node.
+fn Plan.best_repair(self, block: BlockId) -> Transfer? {
+  claim if result is some(repair) {
+    repair.block == block and can_start(@known, @transfers, repair)
+  } else {
+    every repair: Transfer {
+      repair.block != block or not can_start(@known, @transfers, repair)
+    }
+  }
+
+  sources = @known.blocks[block].copies.filter(held => @is_free(held.site.node))
+  source = (try sources.min_by(held => @busy[held.site.node])).site.node
+  expected = @expected(block)
+  var targets = List<NodeId>()
+  for node in 0..@known.hosts.size {
+    invariant every other: NodeId {
+      targets.has(other) == (other < node and is_target(@known, @transfers, block, other))
+    }
+
+    if @would_help(block, expected, node) { targets.push(node) }
+  }
+
+  target = try targets.min_by(node => {
+    host = @known.hosts[node]
+    (expected.any(site => site.rack == host.rack), host.stored, @busy[node])
+  })
+
+  Transfer { block, chunks: @known.blocks[block].chunks, source, target }
+}
+
+// A block's place in the queue. Among blocks with as few copies, one that nothing is being done for
+// goes first, and then the one in the fewest racks.
+data Turn { copies: Size, under_way: Size, racks: Size, block: BlockId }
+
+fn goes_before(a: Turn, b: Turn) -> Bool {
+  (a.copies, a.under_way, a.racks, a.block) < (b.copies, b.under_way, b.racks, b.block)
+}
+
+// The turns of all the blocks that lack something.
+fn Plan.turns(self) -> List<Turn> {
+  claim are_accurate(@known, result) and cover_all_repairs(@known, @transfers, result)
+
+  var turns = List<Turn>()
+  for id, block in @known.blocks {
+    invariant are_accurate(@known, turns)
+    invariant every repair: Transfer {
+      if repair.block < id and can_start(@known, @transfers, repair) {
+        any turn in turns { turn.block == repair.block }
+      }
+    }
+
+    staying = block.staying()
+    if block.need.is_met_by(staying) { continue }
+    turns.push(Turn {
+      copies: block.copies.size,
+      under_way: @transfers.count(transfer => transfer.block == id),
+      racks: rack_count(block.copies.map(held => held.site)),
+      block: id,
+    })
+  }
+
+  turns
+}
+
+spec fn known_copies(known: Picture, block: BlockId) -> Int {
+  if block < known.blocks.size { known.blocks[block].copies.size } else { 0 }
+}
+
+spec fn are_accurate(known: Picture, turns: [Turn]) -> Bool {
+  every turn in turns { turn.copies == known_copies(known, turn.block) }
+}
+
+spec fn cover_all_repairs(known: Picture, running: [Transfer], turns: [Turn]) -> Bool {
+  every repair: Transfer {
+    if can_start(known, running, repair) {
+      any turn in turns { turn.block == repair.block }
+    }
+  }
+}
+
+// Among repairs that can start, this one's block has the fewest known copies.
+pub spec fn is_most_urgent(known: Picture, running: [Transfer], repair: Transfer) -> Bool {
+  can_start(known, running, repair) and every other: Transfer {
+    if can_start(known, running, other) {
+      known_copies(known, repair.block) <= known_copies(known, other.block)
+    }
+  }
+}
+
+// Starts repairs, the most urgent first, until no more can start.
+pub fn Plan.fill(edit self) {
+  claim @known == old @known and (old @transfers).is_prefix_of(@transfers)
+  claim every at in (old @transfers).size..@transfers.size {
+    is_most_urgent(@known, @transfers[..at], @transfers[at])
+  }
+
+  claim every repair: Transfer { not can_start(@known, @transfers, repair) }
+
+  var queue = Heap.of(@turns(), goes_before)
+  loop {
+    invariant @known == old @known and (old @transfers).is_prefix_of(@transfers)
+    invariant is_heap(queue.items(), goes_before) and are_accurate(@known, queue.items())
+    invariant cover_all_repairs(@known, @transfers, queue.items())
+    invariant every at in (old @transfers).size..@transfers.size {
+      is_most_urgent(@known, @transfers[..at], @transfers[at])
+    }
+
+    turn = queue.pop(goes_before) else return
+
+    // A block that can't start now can't later in this round, so it leaves the queue.
+    repair = @best_repair(turn.block) else continue
+    prove is_most_urgent(@known, @transfers, repair)
+    proof starting_enables_nothing(@known, @transfers, repair)
+    @add(repair)
+    queue.push(Turn { ..turn, under_way: turn.under_way + 1 }, goes_before)
+  }
+}
+
+proof fn starting_enables_nothing(known: Picture, running: [Transfer], started: Transfer) {
+  claim every repair: Transfer {
+    if can_start(known, running + [started], repair) { can_start(known, running, repair) }
+  }
+}

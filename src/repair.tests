@@ -1,0 +1,74 @@
+import ./pictures { add_block, in_racks }
+
+// Returns each transfer as (block, source, target).
+fn planned(known: Picture, running: [(Int, Int, Int)] = []) -> List<(Int, Int, Int)> {
+  var plan = Plan.new(known)
+  for (block, source, target) in running {
+    _ = plan.carry_over(Transfer { block, chunks: 1, source, target })
+  }
+
+  plan.fill()
+  plan.transfers.map(each => (Int(each.block), Int(each.source), Int(each.target)))
+}
+
+test "the block with the fewest known copies goes first" {
+  var known = in_racks([0, 1, 2])
+  add_block(edit known, [0, 1], 3, 1)
+  add_block(edit known, [1], 3, 1)
+  expect planned(known) == [(1, 1, 0)]
+}
+
+test "a block that can't start doesn't hold up one that can" {
+  var known = in_racks([0, 1, 2, 3, 4])
+  add_block(edit known, [], 3, 1)
+  add_block(edit known, [0], 2, 1)
+  add_block(edit known, [0], 2, 1)
+  add_block(edit known, [2, 3], 3, 1)
+  expect planned(known) == [(1, 0, 1), (3, 2, 4)]
+}
+
+test "an unfinished copy doesn't make a block less urgent" {
+  var known = in_racks([0, 1, 2], transfer_limit: 2)
+  add_block(edit known, [0, 1], 3, 1)
+  add_block(edit known, [0], 3, 1)
+  expect planned(known, [(1, 0, 1)]) == [(1, 0, 1), (1, 0, 2), (0, 1, 2)]
+}
+
+test "equally endangered blocks get one repair each before any gets two" {
+  var known = in_racks([0, 1, 2], transfer_limit: 2)
+  add_block(edit known, [0], 3, 1)
+  add_block(edit known, [0], 3, 1)
+  expect planned(known) == [(0, 0, 1), (1, 0, 2)]
+}
+
+test "a copy goes to a new rack if one is free, and otherwise to an old one" {
+  var known = in_racks([0, 0, 1])
+  add_block(edit known, [0], 2, 2)
+  expect planned(known) == [(0, 0, 2)]
+
+  known.hosts[2].is_present = false
+  expect planned(known) == [(0, 0, 1)]
+}
+
+test "a block with enough copies in too few racks is only copied to a new rack" {
+  var known = in_racks([0, 0, 0, 1], transfer_limit: 9)
+  add_block(edit known, [0, 1], 2, 2)
+  expect planned(known) == [(0, 0, 3)]
+
+  known.hosts[3].is_present = false
+  expect planned(known).is_empty()
+}
+
+test "a retiring node is copied from, and never to" {
+  var known = in_racks([0, 1, 2])
+  known.hosts[0].is_retiring = true
+  known.hosts[1].is_retiring = true
+  add_block(edit known, [0], 1, 1)
+  expect planned(known) == [(0, 0, 2)]
+}
+
+test "a transfer ends when it has finished, lost its source or isn't needed" {
+  var known = in_racks([0, 1, 2])
+  add_block(edit known, each([0, 1], [], [0, 2]), 2, 2)
+  expect planned(known, [(0, 0, 1)]).is_empty()
+}

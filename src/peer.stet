@@ -1,0 +1,52 @@
+// What the coordinator remembers about one node.
+import ./layout { Tick }
+import ./messages { Report, Round }
+import ./placement { BlockId, Positive }
+
+// A node is awaited until its first report arrives, or it has been silent long enough to be
+// missing.
+pub type Standing = awaited | present | missing
+
+pub type Peer {
+  pub readonly standing: Standing = :awaited,
+  pub readonly is_retiring: Bool = false,
+  pub readonly heard_at: Tick = 0,
+
+  // These are from its newest report.
+  pub readonly sequence: Size = 0,
+  pub readonly obeyed: Round = 0,
+  pub readonly blocks: Set<BlockId> = Set(),
+}
+
+pub fn Peer.new() -> Peer { Peer {} }
+
+// A report that was overtaken or repeated is ignored, and isn't even a sign of life.
+pub fn Peer.hear(edit self, take report: Report, now: Tick) {
+  claim if (old report).sequence <= old @sequence {
+    identical(self, old self)
+  } else {
+    @blocks == (old report).blocks
+      and @obeyed == (old report).obeyed
+      and @sequence == (old report).sequence
+  }
+
+  if report.sequence <= @sequence { return }
+  @standing = :present
+  @heard_at = now
+  @sequence = report.sequence
+  @obeyed = report.obeyed
+  @blocks = take report.blocks
+}
+
+// Returns true if the node has just gone missing.
+pub fn Peer.check_silence(edit self, now: Tick, missing_after: Positive) -> Bool {
+  if @standing is :missing or now - @heard_at < missing_after { return false }
+  @standing = :missing
+  true
+}
+
+pub fn Peer.retire(edit self) { @is_retiring = true }
+
+pub fn Peer.has_known_copy(self, block: BlockId) -> Bool {
+  @standing is :present and @blocks.has(block)
+}

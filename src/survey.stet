@@ -1,0 +1,88 @@
+// Turns the nodes' reports into a list of each block's known copies. This is worked out afresh in
+// every round, so there's no index that could disagree with the reports.
+import ./layout { Layout }
+import ./peer { Peer }
+import ./picture { Block, Host, KnownCopy, Picture }
+import ./placement { BlockId, Site }
+
+// One copy for each of the first `count` nodes that's present and has reported the block.
+pub spec fn reported_copies(
+  layout: Layout,
+  peers: [Peer],
+  block: BlockId,
+  count: Int,
+) -> [KnownCopy] {
+  decreases count
+
+  // No node is counted twice.
+  claim every held in result { held.site.node < count }
+  claim every at in 1..result.size { result[at - 1].site.node < result[at].site.node }
+
+  if count <= 0 or count > peers.size or count > layout.nodes.size or count > 1 << 48 { return [] }
+  node = count - 1
+  peer = peers[node]
+  earlier = reported_copies(layout, peers, block, node)
+  if peer.standing is not :present or not peer.blocks.has(block) { return earlier }
+  site = Site { node, rack: layout.nodes[node].rack }
+  earlier + [KnownCopy { site, is_retiring: peer.is_retiring, as_of: peer.obeyed }]
+}
+
+pub fn survey(layout: Layout, peers: [Peer]) -> Picture {
+  require peers.size == layout.nodes.size
+  claim result.blocks.size == layout.blocks.size and result.hosts.size == layout.nodes.size
+  claim every id, block in result.blocks {
+    block.need == layout.blocks[id].need
+      and block.copies == reported_copies(layout, peers, id, peers.size)
+  }
+
+  claim every node, host in result.hosts {
+    host.transfer_limit == layout.nodes[node].transfer_limit
+  }
+
+  var blocks =
+    layout.blocks.map(block => Block { need: block.need, chunks: block.chunks, copies: [] })
+  for node, peer in peers {
+    invariant blocks.size == layout.blocks.size
+    invariant every id, block in blocks {
+      block.need == layout.blocks[id].need
+        and block.copies == reported_copies(layout, peers, id, node)
+    }
+
+    site = Site { node, rack: layout.nodes[node].rack }
+    add_copies(edit blocks, peer, KnownCopy {
+      site,
+      is_retiring: peer.is_retiring,
+      as_of: peer.obeyed,
+    })
+  }
+
+  hosts = List.filled_by(peers.size, node => Host {
+    rack: layout.nodes[node].rack,
+    transfer_limit: layout.nodes[node].transfer_limit,
+    is_present: peers[node].standing is :present,
+    is_retiring: peers[node].is_retiring,
+    stored: peers[node].blocks.size,
+  })
+
+  Picture { hosts, blocks }
+}
+
+fn add_copies(edit blocks: [Block], peer: Peer, held: KnownCopy) {
+  claim every id, block in blocks {
+    before = (old blocks)[id]
+    block.need == before.need
+      and block.copies
+        == if peer.has_known_copy(id) { before.copies + [held] } else { before.copies }
+  }
+
+  for reported in peer.blocks {
+    invariant every id, block in blocks {
+      before = (old blocks)[id]
+      is_added = peer.has_known_copy(id) and not _rest.has(id)
+      block.need == before.need
+        and block.copies == if is_added { before.copies + [held] } else { before.copies }
+    }
+
+    if peer.has_known_copy(reported) { blocks[reported].copies.push(held) }
+  }
+}

@@ -1,0 +1,46 @@
+import ./layout { BlockSpec, NodeSpec }
+import ./messages { Report }
+import ./placement { Need, NodeId }
+
+fn report(sequence: Size, blocks: [BlockId]) -> Report {
+  Report { node: 0, sequence, obeyed: 0, blocks: Set.of(blocks) }
+}
+
+// Lists the nodes with a known copy, for each of two blocks.
+fn holders(peers: [Peer]) -> List<List<NodeId>> {
+  layout = Layout {
+    nodes: peers.map(_ => NodeSpec { name: "node", rack: 0, transfer_limit: 1 }),
+    blocks: List.filled(2, BlockSpec {
+      name: "block",
+      chunks: 1,
+      need: Need { copies: 1, racks: 1 },
+    }),
+  }
+
+  survey(layout, peers).blocks.map(block => block.copies.map(held => held.site.node))
+}
+
+test "each node's newest report says what it holds" {
+  var peers = [Peer.new(), Peer.new(), Peer.new()]
+  peers[0].hear(report(1, [0, 1]), 0)
+  peers[2].hear(report(1, [0]), 0)
+  expect holders(peers) == [[0, 2], [0]]
+
+  peers[2].hear(report(3, [1]), 1)
+  peers[2].hear(report(2, [0]), 2)
+  expect holders(peers) == [[0], [0, 2]]
+}
+
+test "a silent node's copies don't count until a new report arrives" {
+  var peers = [Peer.new()]
+  peers[0].hear(report(1, [0]), 5)
+  expect not peers[0].check_silence(14, 10) and holders(peers) == [[0], []]
+  expect peers[0].check_silence(15, 10) and holders(peers) == [[], []]
+  expect not peers[0].check_silence(16, 10)
+
+  peers[0].hear(report(1, [0]), 17)
+  expect holders(peers) == [[], []]
+
+  peers[0].hear(report(2, [0]), 18)
+  expect holders(peers) == [[0], []]
+}

@@ -1,0 +1,57 @@
+import ./pictures { add_block, in_racks }
+
+// Returns the nodes that lose a copy, when every copy is confirmed after the surplus is noticed.
+fn trimmed(known: Picture) -> List<NodeId> {
+  var trimmer = Trimmer.new()
+  expect trimmer.decide(known, 1).is_empty()
+  trimmer.decide(known, 2).map(deletion => deletion.node)
+}
+
+test "a copy goes from the most crowded rack, and there from the fullest node" {
+  var known = in_racks([0, 1, 1, 2])
+  known.hosts[0].stored = 9
+  known.hosts[2].stored = 5
+  add_block(edit known, [0, 1, 2, 3], 3, 2)
+  expect trimmed(known) == [2]
+}
+
+test "a block with just enough copies, or too few racks, is left alone" {
+  var known = in_racks([0, 0, 0, 1])
+  add_block(edit known, [0, 3], 2, 2)
+  add_block(edit known, [0, 1, 2], 2, 2)
+  add_block(edit known, [], 1, 1)
+  expect trimmed(known).is_empty()
+}
+
+test "a retiring node's copy goes first, but only when the others are enough" {
+  var known = in_racks([0, 1, 1, 2])
+  known.hosts[0].is_retiring = true
+  add_block(edit known, [0, 1, 2], 2, 2)
+  expect trimmed(known).is_empty()
+
+  add_block(edit known, [0, 1, 2, 3], 2, 2)
+  expect trimmed(known) == [0]
+}
+
+test "a trim waits until the remaining copies have been reported again" {
+  var known = in_racks([0, 1, 2]), trimmer = Trimmer.new()
+  add_block(edit known, [0, 1, 2], 2, 2)
+  expect trimmer.decide(known, 5).is_empty()
+
+  known.blocks[0].copies[0].as_of = 5
+  known.blocks[0].copies[1].as_of = 5
+  known.blocks[0].copies[2].as_of = 4
+  expect trimmer.decide(known, 6).is_empty()
+
+  known.blocks[0].copies[2].as_of = 5
+  expect trimmer.decide(known, 7) == [Deletion { block: 0, node: 0 }]
+}
+
+test "a surplus that comes back has to be confirmed again" {
+  var surplus = in_racks([0, 1]), exact = in_racks([0, 1]), trimmer = Trimmer.new()
+  add_block(edit surplus, [0, 1], 1, 1)
+  add_block(edit exact, [0], 1, 1)
+  for at, known in [surplus, exact, surplus, surplus] {
+    expect trimmer.decide(known, at + 1).is_empty()
+  }
+}

@@ -3,15 +3,16 @@
 import ./layout { Layout, Tick }
 import ./messages { Orders, Report, Round, Transfer }
 import ./peer { Peer }
-import ./placement { NodeId, Positive }
+import ./placement { BlockId, NodeId, Positive, meets }
 import ./repair { Plan }
-import ./survey { survey }
+import ./survey { reported_copies, survey }
+import ./trim { Deletion, Trimmer, confirmed_elsewhere }
 
 pub type Decision =
-  | declared_missing(NodeId)
   | started(transfer: Transfer, known_copies: Size)
   | finished(Transfer)
   | canceled(Transfer)
+  | trimmed(Deletion)
 
 pub type Coordinator {
   pub readonly layout: Layout,
@@ -19,11 +20,12 @@ pub type Coordinator {
   pub readonly peers: List<Peer>,
   pub readonly round: Round = 0,
   pub readonly transfers: List<Transfer> = [],
+  pub readonly trimmer: Trimmer,
 }
 
 pub fn Coordinator.new(take layout: Layout, missing_after: Positive) -> Coordinator {
   peers = layout.nodes.map(_ => Peer.new())
-  Coordinator { layout, missing_after, peers }
+  Coordinator { layout, missing_after, peers, trimmer: Trimmer.new() }
 }
 
 // Returns true if the report is from a node that was missing.
@@ -34,36 +36,83 @@ pub fn Coordinator.hear(edit self, take report: Report, now: Tick) -> Bool {
   was_missing and peer.standing is :present
 }
 
+// Returns the nodes that have just gone missing.
+pub fn Coordinator.check_silence(edit self, now: Tick) -> List<NodeId> {
+  var missing = List<NodeId>()
+  for node in 0..@peers.size {
+    if @peers[node].check_silence(now, @missing_after) { missing.push(node) }
+  }
+
+  missing
+}
+
 pub fn Coordinator.retire(edit self, node: NodeId) { @peers[node].retire() }
 
 // `orders` has an item for each node.
 pub data Outcome { orders: List<Orders>, decisions: List<Decision> }
 
-pub fn Coordinator.run_round(edit self, now: Tick) -> Outcome {
+spec fn can_lose(before: Coordinator, block: BlockId, node: NodeId) -> Bool {
+  if block >= before.layout.blocks.size { return false }
+  noticed = before.trimmer.noticed_in.get(block) else return false
+  copies = reported_copies(before.layout, before.peers, block, before.peers.size)
+  meets(confirmed_elsewhere(copies, node, noticed), before.layout.blocks[block].need)
+}
+
+pub fn Coordinator.run_round(edit self) -> Outcome {
+  claim result.orders.size == @peers.size
+
   // No node is ordered to take part in more transfers than its limit.
   claim every node, orders in result.orders {
     orders.transfers.size <= (old @layout).nodes[node].transfer_limit
   }
 
-  @round += 1
-  var decisions = List<Decision>()
-  for node in 0..@peers.size {
-    if @peers[node].check_silence(now, @missing_after) { decisions.push(:declared_missing(node)) }
+  // A deletion leaves enough confirmed copies and racks, and its copy stops counting at once.
+  claim every node, orders in result.orders {
+    every block in orders.deletions {
+      can_lose(old self, block, node) and @peers[node].deleting.get(block) == orders.round
+    }
   }
+
+  // No two nodes are told to delete the same block, each relying on the other's copy.
+  claim every node, orders in result.orders {
+    every other, others in result.orders {
+      every block in orders.deletions { other == node or not others.deletions.has(block) }
+    }
+  }
+
+  @round += 1
+  var plan = Plan.new(survey(@layout, @peers)), decisions = List<Decision>()
 
   // Until every node is accounted for, a block may only seem to be short of copies.
   is_ready = @peers.all(peer => peer.standing is not :awaited)
-  var plan = Plan.new(survey(@layout, @peers))
   if is_ready { schedule(edit plan, @transfers, edit decisions) }
   @transfers = plan.transfers
 
-  orders = List.filled_by(plan.known.hosts.size, node => Orders {
+  deletions = @trimmer.decide(plan.known, @round)
+  expect_deletions(edit @peers, deletions, @round)
+  for deletion in deletions { decisions.push(:trimmed(deletion)) }
+
+  orders = List.filled_by(@peers.size, node => Orders {
     round: @round,
     transfers: plan.transfers.filter(transfer => transfer.involves(node)),
-    deletions: [],
+    deletions: deletions.filter(deletion => deletion.node == node).map(deletion => deletion.block),
   })
 
   Outcome { orders, decisions }
+}
+
+fn expect_deletions(edit peers: [Peer], deletions: [Deletion], round: Round) {
+  claim every deletion in deletions {
+    deletion.node < peers.size and peers[deletion.node].deleting.get(deletion.block) == round
+  }
+
+  for at, deletion in deletions {
+    invariant every done in deletions[..at] {
+      done.node < peers.size and peers[done.node].deleting.get(done.block) == round
+    }
+
+    peers[deletion.node].expect_deletion(deletion.block, round)
+  }
 }
 
 // A transfer that's under way and still useful is never interrupted for a more urgent one.

@@ -27,22 +27,23 @@ fn transfer(source: NodeId, target: NodeId) -> Transfer {
 test "nothing is repaired until every node has reported or gone missing" {
   var coordinator = four_nodes()
   coordinator.hear_from(1, holders: [0], empty: [2, 3])
-  expect coordinator.run_round(9).decisions.is_empty()
+  expect coordinator.check_silence(9).is_empty() and coordinator.run_round().decisions.is_empty()
 
-  outcome = coordinator.run_round(10)
-  expect outcome.decisions == [:declared_missing(1), :started(transfer(0, 2), 1)]
+  expect coordinator.check_silence(10) == [1]
+  outcome = coordinator.run_round()
+  expect outcome.decisions == [:started(transfer(0, 2), 1)]
   expect outcome.orders.map(orders => orders.transfers.size) == [1, 0, 1, 0]
 }
 
 test "a transfer is ordered in every round until its target reports the copy" {
   var coordinator = four_nodes()
   coordinator.hear_from(0, holders: [0], empty: [1, 2, 3])
-  _ = coordinator.run_round(0)
-  again = coordinator.run_round(1)
+  _ = coordinator.run_round()
+  again = coordinator.run_round()
   expect again.decisions.is_empty() and again.orders[1].transfers == [transfer(0, 1)]
 
   coordinator.hear_from(2, holders: [1], empty: [])
-  done = coordinator.run_round(2)
+  done = coordinator.run_round()
   expect done.decisions == [:finished(transfer(0, 1))]
   expect done.orders.all(orders => orders.transfers.is_empty())
 }
@@ -50,16 +51,71 @@ test "a transfer is ordered in every round until its target reports the copy" {
 test "a transfer whose target goes missing starts again elsewhere" {
   var coordinator = four_nodes()
   coordinator.hear_from(0, holders: [0], empty: [1, 2, 3])
-  _ = coordinator.run_round(0)
+  _ = coordinator.run_round()
   coordinator.hear_from(9, holders: [0], empty: [2, 3])
-  expect coordinator.run_round(10).decisions
-    == [:declared_missing(1), :canceled(transfer(0, 1)), :started(transfer(0, 2), 1)]
+  expect coordinator.check_silence(10) == [1]
+  expect coordinator.run_round().decisions
+    == [:canceled(transfer(0, 1)), :started(transfer(0, 2), 1)]
 }
 
 test "a repair is canceled when the missing copy returns" {
   var coordinator = four_nodes()
   coordinator.hear_from(9, holders: [0], empty: [2, 3])
-  _ = coordinator.run_round(10)
+  expect coordinator.check_silence(10) == [1]
+  _ = coordinator.run_round()
   expect coordinator.hear(Report { node: 1, sequence: 1, obeyed: 0, blocks: Set.of([0]) }, 11)
-  expect coordinator.run_round(11).decisions == [:canceled(transfer(0, 2))]
+  expect coordinator.run_round().decisions == [:canceled(transfer(0, 2))]
+}
+
+fn Coordinator.next_trims(edit self) -> List<NodeId> {
+  orders = @run_round().orders
+  List.filled_by(4, node => NodeId(node)).filter(node => orders[node].deletions == [0])
+}
+
+// Nodes 0, 1 and 2 hold the block, and node 0 has just been told to delete it in round 2.
+fn while_trimming() -> Coordinator {
+  var coordinator = four_nodes()
+  coordinator.hear_from(0, holders: [0, 1, 2], empty: [3])
+  expect coordinator.next_trims().is_empty()
+  coordinator.hear_from(1, holders: [0, 1, 2], empty: [3])
+  expect coordinator.next_trims() == [0]
+  coordinator
+}
+
+test "a copy that's being deleted doesn't count, though a late report lists it" {
+  var coordinator = while_trimming()
+  for now in 2..6 {
+    _ = coordinator.hear(Report { node: 0, sequence: now + 1, obeyed: 1, blocks: Set.of([0]) }, now)
+    coordinator.hear_from(now, holders: [1, 2], empty: [3])
+    expect coordinator.next_trims().is_empty()
+  }
+
+  coordinator.hear_from(6, holders: [1], empty: [2])
+  expect coordinator.run_round().decisions == [:started(transfer(1, 2), 1)]
+}
+
+test "a deletion that was lost is decided again" {
+  var coordinator = while_trimming()
+  expect coordinator.next_trims().is_empty()
+  coordinator.hear_from(2, holders: [0, 1, 2], empty: [3])
+  expect coordinator.next_trims().is_empty()
+  coordinator.hear_from(3, holders: [0, 1, 2], empty: [3])
+  expect coordinator.next_trims() == [0]
+}
+
+test "a lost deletion isn't repeated once its copy has become the last" {
+  var coordinator = while_trimming()
+  expect coordinator.next_trims().is_empty()
+  coordinator.hear_from(2, holders: [0], empty: [1, 2, 3])
+  expect coordinator.run_round().decisions == [:started(transfer(0, 1), 1)]
+}
+
+test "a node that returns as the others fall silent keeps its copy" {
+  var coordinator = four_nodes()
+  coordinator.hear_from(0, holders: [1, 2], empty: [3])
+  for now in 1..20 {
+    coordinator.hear_from(now, holders: [0], empty: [3])
+    _ = coordinator.check_silence(now)
+    expect coordinator.next_trims().is_empty()
+  }
 }

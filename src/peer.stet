@@ -16,6 +16,10 @@ pub type Peer {
   pub readonly sequence: Size = 0,
   pub readonly obeyed: Round = 0,
   pub readonly blocks: Set<BlockId> = Set(),
+
+  // The copies that it was told to delete, and in which round. Such a copy may vanish at any
+  // moment, so it doesn't count until a report shows what became of those orders.
+  pub readonly deleting: Map<BlockId, Round> = Map(),
 }
 
 pub fn Peer.new() -> Peer { Peer {} }
@@ -30,7 +34,12 @@ pub fn Peer.hear(edit self, take report: Report, now: Tick) {
       and @sequence == (old report).sequence
   }
 
+  claim every block, round in old @deleting {
+    round <= (old report).obeyed or @deleting.get(block) == round
+  }
+
   if report.sequence <= @sequence { return }
+  @deleting.retain((_, round) => round > report.obeyed)
   @standing = :present
   @heard_at = now
   @sequence = report.sequence
@@ -47,6 +56,8 @@ pub fn Peer.check_silence(edit self, now: Tick, missing_after: Positive) -> Bool
 
 pub fn Peer.retire(edit self) { @is_retiring = true }
 
+pub fn Peer.expect_deletion(edit self, block: BlockId, round: Round) { @deleting[block] = round }
+
 pub fn Peer.has_known_copy(self, block: BlockId) -> Bool {
-  @standing is :present and @blocks.has(block)
+  @standing is :present and @blocks.has(block) and not @deleting.has(block)
 }

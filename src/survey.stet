@@ -5,7 +5,8 @@ import ./peer { Peer }
 import ./picture { Block, Host, KnownCopy, Picture }
 import ./placement { BlockId, Site }
 
-// One copy for each of the first `count` nodes that's present and has reported the block.
+// One copy for each of the first `count` nodes that's present, has reported the block, and isn't
+// deleting it.
 pub spec fn reported_copies(
   layout: Layout,
   peers: [Peer],
@@ -22,7 +23,8 @@ pub spec fn reported_copies(
   node = count - 1
   peer = peers[node]
   earlier = reported_copies(layout, peers, block, node)
-  if peer.standing is not :present or not peer.blocks.has(block) { return earlier }
+  is_counted = peer.standing is :present and peer.blocks.has(block) and not peer.deleting.has(block)
+  if not is_counted { return earlier }
   site = Site { node, rack: layout.nodes[node].rack }
   earlier + [KnownCopy { site, is_retiring: peer.is_retiring, as_of: peer.obeyed }]
 }

@@ -1,0 +1,145 @@
+// Reads a scenario: a layout, blocks and failures, written in JSON.
+import json { Json }
+import ./layout { BlockSpec, Layout, NodeSpec, Tick }
+import ./network { Conditions }
+import ./placement { Need, NodeId, Positive }
+
+pub type Action = power_off | power_on | disconnect | reconnect | wipe | retire
+
+// An event that names a rack becomes one of these for each of its nodes.
+pub data Incident { at: Tick, action: Action, node: NodeId }
+
+pub data Scenario {
+  layout: Layout,
+  placed_on: List<List<NodeId>>,  // Where each block starts.
+  incidents: List<Incident>,      // In order of time.
+  ticks: Positive,
+  report_every: Positive,
+  missing_after: Positive,
+  network: Conditions,
+  seed: Int,
+}
+
+pub data Invalid { message: Text }
+
+// Names are printed as they are, so none may upset a table or a terminal.
+type Name = Text where is_name(it), "must be one word of printable characters"
+
+fn is_name(text: Str) -> Bool {
+  not text.is_empty() and text.chars.all(c => not c.is_space() and not c.is_unsafe_to_print())
+}
+
+data ScenarioFile {
+  racks: List<RackEntry>,
+  blocks: List<BlockEntry>,
+  events: List<EventEntry> = [],
+  ticks: Positive,
+  report_every: Positive = 5,
+  missing_after: Positive = 20,
+  transfer_limit: Positive = 2,
+  transfer_limits: Map<Text, Positive> = Map(),
+  network: Conditions = Conditions {},
+  seed: Int = 1,
+} where missing_after > report_every, "missing_after must be more than report_every"
+
+data RackEntry { name: Name, nodes: List<Name> }
+
+data BlockEntry {
+  name: Name,
+  on: List<Name>,
+  size: Positive = 1,
+  copies: Positive = 3,
+  racks: Positive? = none,
+}
+
+data EventEntry { at: Tick, action: Action, node: Name? = none, rack: Name? = none }
+
+ScenarioFile is Json
+
+pub fn parse(source: [u8]) -> Scenario {
+  file = json.decode_strict<ScenarioFile>(source) catch e { fail Invalid { message: "{e}" } }
+  rack_ids = number("rack", file.racks.map(rack => rack.name))
+  var nodes = List<NodeSpec>()
+  for rack, entry in file.racks {
+    if entry.nodes.is_empty() { fail Invalid { message: "rack {entry.name} has no nodes" } }
+    for name in entry.nodes {
+      nodes.push(NodeSpec { name, rack, transfer_limit: file.transfer_limit })
+    }
+  }
+
+  node_ids = number("node", nodes.map(node => Name(node.name)))
+  for name, limit in file.transfer_limits {
+    nodes[look_up("node", node_ids, name, "transfer_limits")].transfer_limit = limit
+  }
+
+  _ = number("block", file.blocks.map(block => block.name))
+  blocks = file.blocks.map(block => block_spec(block, nodes.size, file.racks.size))
+  placed_on = file.blocks.map(block => starting_nodes(block, node_ids))
+
+  var incidents = List<Incident>()
+  for index, event in file.events {
+    place = "events[{index}]"
+    if event.at >= file.ticks {
+      fail Invalid { message: "{place} is at tick {event.at}, but the last is {file.ticks - 1}" }
+    }
+
+    match (event.node, event.rack) {
+      (some(name), none) => incidents.push(event.on(look_up("node", node_ids, name, place)))
+      (none, some(name)) => {
+        rack = look_up("rack", rack_ids, name, place)
+        for member in file.racks[rack].nodes { incidents.push(event.on(node_ids[member])) }
+      }
+      else => fail Invalid { message: "{place} must name either a node or a rack" }
+    }
+  }
+
+  incidents.sort_by(incident => incident.at)
+  Scenario {
+    layout: Layout { nodes, blocks },
+    placed_on,
+    incidents,
+    ticks: file.ticks,
+    report_every: file.report_every,
+    missing_after: file.missing_after,
+    network: file.network,
+    seed: file.seed,
+  }
+}
+
+fn EventEntry.on(self, node: NodeId) -> Incident { Incident { at: @at, action: @action, node } }
+
+fn number(kind: Str, names: [Name]) -> Map<Text, Size> {
+  var ids = Map<Text, Size>()
+  for id, name in names {
+    if ids.put(name, id) is not none { fail Invalid { message: "two {kind}s are named {name}" } }
+  }
+
+  ids
+}
+
+fn look_up(kind: Str, ids: Map<Text, Size>, name: Str, place: Str) -> Size {
+  ids.get(name) else fail Invalid { message: "{place} names an unknown {kind}, {name}" }
+}
+
+// Refuses a need that couldn't be met even with every node up.
+fn block_spec(block: BlockEntry, node_count: Size, rack_count: Size) -> BlockSpec {
+  need = Need { copies: block.copies, racks: block.racks else min(block.copies, 2) }
+  needs = "block {block.name} needs"
+  if need.racks > need.copies { fail Invalid { message: "{needs} more racks than copies" } }
+  if need.copies > node_count {
+    fail Invalid { message: "{needs} {need.copies} nodes, but the layout has {node_count}" }
+  }
+
+  if need.racks > rack_count {
+    fail Invalid { message: "{needs} {need.racks} racks, but the layout has {rack_count}" }
+  }
+
+  BlockSpec { name: block.name, chunks: block.size, need }
+}
+
+fn starting_nodes(block: BlockEntry, node_ids: Map<Text, Size>) -> List<NodeId> {
+  place = "block {block.name}"
+  nodes = block.on.map(name => look_up("node", node_ids, name, place))
+  if Set.of(nodes).size < nodes.size { fail Invalid { message: "{place} is on one node twice" } }
+  nodes
+}

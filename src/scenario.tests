@@ -1,0 +1,89 @@
+const sample = """
+  \{
+    "racks": [\{"name": "east", "nodes": ["e1", "e2"]}, \{"name": "west", "nodes": ["w1"]}],
+    "transfer_limits": \{"w1": 5},
+    "blocks": [\{"name": "logs", "size": 4, "copies": 2, "on": ["w1", "e1"]}],
+    "events": [
+      \{"at": 9, "action": "wipe", "node": "w1"},
+      \{"at": 3, "action": "power_off", "rack": "east"}
+    ],
+    "ticks": 10
+  }
+  """
+
+test "names become numbers, defaults are filled in and events are put in order" {
+  expect parse(sample) == Scenario {
+    layout: Layout {
+      nodes: [
+        NodeSpec { name: "e1", rack: 0, transfer_limit: 2 },
+        NodeSpec { name: "e2", rack: 0, transfer_limit: 2 },
+        NodeSpec { name: "w1", rack: 1, transfer_limit: 5 },
+      ],
+      blocks: [BlockSpec { name: "logs", chunks: 4, need: Need { copies: 2, racks: 2 } }],
+    },
+    placed_on: [[2, 0]],
+    incidents: [
+      Incident { at: 3, action: :power_off, node: 0 },
+      Incident { at: 3, action: :power_off, node: 1 },
+      Incident { at: 9, action: :wipe, node: 2 },
+    ],
+    ticks: 10,
+    report_every: 5,
+    missing_after: 20,
+    network: Conditions {},
+    seed: 1,
+  }
+}
+
+// Returns why the sample is refused after one edit.
+fn refusal(from: Str, to: Str) -> Text {
+  _ = parse(sample.replace(from, to)) catch e { return e.message }
+  "accepted"
+}
+
+test "names are unique, known and printable" {
+  expect refusal(`"west"`, `"east"`) == "two racks are named east"
+  expect refusal(`"e2"`, `"w1"`) == "two nodes are named w1"
+  expect refusal(`"blocks": [`, `"blocks": [{"name": "logs", "on": []},`)
+    == "two blocks are named logs"
+  expect refusal(`"w1", "e1"`, `"x"`) == "block logs names an unknown node, x"
+  expect refusal(`"w1": 5`, `"x": 5`) == "transfer_limits names an unknown node, x"
+  expect refusal(`"rack": "east"`, `"rack": "e1"`) == "events[1] names an unknown rack, e1"
+  expect refusal("logs", each("", "a b", `a\u001b`))
+    == `"blocks[0].name": must be one word of printable characters`
+}
+
+test "a block's need has to be possible" {
+  expect refusal(`"copies": 2`, `"copies": 4`) == "block logs needs 4 nodes, but the layout has 3"
+  expect refusal(`"copies": 2`, `"racks": 3`) == "block logs needs 3 racks, but the layout has 2"
+  expect refusal(`"copies": 2`, `"copies": 1, "racks": 2`)
+    == "block logs needs more racks than copies"
+  expect refusal(`"w1", "e1"`, `"e1", "e1"`) == "block logs is on one node twice"
+  expect refusal(`["w1"]`, "[]") == "rack west has no nodes"
+}
+
+test "an event has one subject, and happens during the run" {
+  expect refusal(`, "node": "w1"`, each("", `, "node": "w1", "rack": "west"`))
+    == "events[0] must name either a node or a rack"
+  expect refusal(`"at": 9`, `"at": 10`) == "events[0] is at tick 10, but the last is 9"
+}
+
+test "numbers are in range, and a misspelled field isn't ignored" {
+  expect refusal(`"size": 4`, `"size": 0`) == `"blocks[0].size": must be at least 1`
+  expect refusal(`"size"`, `"sise"`)
+    == `"blocks[0]": line 4: sise isn't allowed here. Did you mean size?`
+  expect refusal(`"ticks"`, `"missing_after": 5, "ticks"`)
+    == "missing_after must be more than report_every"
+  expect refusal(`"ticks"`, `"network": {"min_delay": 3}, "ticks"`)
+    == `"network": min_delay is above max_delay`
+}
+
+test "damaged input is read or refused, and never panics" (position: u16, new_byte: u8?) {
+  var input = copy sample.bytes
+  index = Int(position) % input.size
+  if new_byte is some(byte) { input[index] = byte } else { input.truncate(index) }
+  _ = parse(input) catch e {
+    expect not e.message.is_empty()
+    return
+  }
+}

@@ -1,0 +1,130 @@
+// Runs the nodes and the coordinator on the simulated network, one tick at a time. They learn about
+// each other only from messages. The one exception is `retire`, which the operator tells the
+// coordinator directly.
+import ./coordinator { Coordinator, Decision }
+import ./layout { Tick }
+import ./network { Message, Network }
+import ./node { Node }
+import ./placement { BlockId, NodeId }
+import ./scenario { Action, Incident, Scenario }
+
+pub data Machine { node: Node, is_powered: Bool = true, is_connected: Bool = true }
+
+pub fn Machine.is_reachable(self) -> Bool { @is_powered and @is_connected }
+
+pub type Event =
+  | incident(action: Action, node: NodeId)
+  | declared_missing(NodeId)
+  | heard_again(NodeId)
+  | decided(Decision)
+  | stored(block: BlockId, node: NodeId)
+  | deleted(block: BlockId, node: NodeId)
+
+// What happened in one tick. `touched` has each block whose copies may have changed.
+pub data Step { at: Tick, events: List<Event> = [], touched: Set<BlockId> = Set() }
+
+pub type Cluster {
+  pub readonly scenario: Scenario,
+  pub readonly machines: List<Machine>,
+  pub readonly coordinator: Coordinator,
+  pub readonly now: Tick = 0,
+  network: Network,
+  incidents_done: Size = 0,
+}
+
+pub fn Cluster.new(take scenario: Scenario) -> Cluster {
+  var held = List.filled(scenario.layout.nodes.size, List<BlockId>())
+  for block, nodes in scenario.placed_on {
+    for node in nodes { held[node].push(block) }
+  }
+
+  Cluster {
+    machines: List.filled_by(held.size, id => Machine { node: Node.new(id, held[id]) }),
+    coordinator: Coordinator.new(scenario.layout, scenario.missing_after),
+    network: Network.new(scenario.network, scenario.seed),
+    scenario,
+  }
+}
+
+pub fn Cluster.is_over(self) -> Bool { @now >= @scenario.ticks }
+
+pub fn Cluster.step(edit self) -> Step {
+  var step = Step { at: @now }
+  while @scenario.incidents.get(@incidents_done) is some(incident) and incident.at <= @now {
+    @apply(incident, edit step)
+    @incidents_done += 1
+  }
+
+  while @network.receive(@now) is some(message) { @deliver(message, edit step) }
+  @run_nodes()
+  @run_coordinator(edit step)
+  @now += 1
+  step
+}
+
+fn Cluster.apply(edit self, incident: Incident, edit step: Step) {
+  edit machine = @machines[incident.node]
+  step.events.push(:incident(incident.action, incident.node))
+  step.touched.add_all(machine.node.blocks)
+  match incident.action {
+    :power_off => {
+      machine.is_powered = false
+      machine.node.lose_power()
+    }
+    :power_on => machine.is_powered = true
+    :disconnect => machine.is_connected = false
+    :reconnect => machine.is_connected = true
+    :wipe => machine.node.wipe()
+    :retire => @coordinator.retire(incident.node)
+  }
+}
+
+// A message is lost if its node can't be reached when it arrives.
+fn Cluster.deliver(edit self, take message: Message, edit step: Step) {
+  match take message {
+    :report(report) => {
+      node = report.node
+      if @coordinator.hear(report, @now) { step.events.push(:heard_again(node)) }
+    }
+    :orders(node, orders) => if @machines[node].is_reachable() {
+      for block in @machines[node].node.obey(orders) {
+        step.events.push(:deleted(block, node))
+        step.touched.add(block)
+      }
+    }
+    :request(chunk) => {
+      source = @machines[chunk.transfer.source]
+      if source.is_reachable() and source.node.will_send(chunk) {
+        @network.send(@now, :reply(chunk))
+      }
+    }
+    :reply(chunk) => {
+      edit target = @machines[chunk.transfer.target]
+      if target.is_reachable() and target.node.receive(chunk) {
+        step.events.push(:stored(chunk.transfer.block, chunk.transfer.target))
+        step.touched.add(chunk.transfer.block)
+      }
+    }
+  }
+}
+
+// The nodes take turns to report, so the coordinator never sees them all as of one moment.
+fn Cluster.run_nodes(edit self) {
+  interval = @scenario.report_every
+  for edit machine in @machines {
+    if not machine.is_reachable() { continue }
+    for request in machine.node.requests() { @network.send(@now, :request(request)) }
+    if @now % interval == machine.node.id % interval {
+      @network.send(@now, :report(machine.node.report()))
+    }
+  }
+}
+
+fn Cluster.run_coordinator(edit self, edit step: Step) {
+  for node in @coordinator.check_silence(@now) { step.events.push(:declared_missing(node)) }
+  if @now % @scenario.report_every != 0 { return }
+
+  outcome = @coordinator.run_round()
+  for decision in outcome.decisions { step.events.push(:decided(decision)) }
+  for node, orders in outcome.orders { @network.send(@now, :orders(node, orders)) }
+}

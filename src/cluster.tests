@@ -1,0 +1,60 @@
+import ./samples { one_block }
+
+fn Cluster.run_until(edit self, end: Tick) -> ignorable List<Event> {
+  var events = List<Event>()
+  while @now < end { events.append(@step().events) }
+  events
+}
+
+fn Cluster.holders(self) -> List<NodeId> {
+  @machines.filter(machine => machine.node.blocks.has(0)).map(machine => machine.node.id)
+}
+
+test "a healthy cluster does nothing" {
+  var cluster = Cluster.new(one_block([]))
+  expect cluster.run_until(200).is_empty() and cluster.is_over()
+}
+
+test "a dark rack's copy is made again, and the extra is trimmed when it returns" {
+  (away, back) = each((Action.power_off, Action.power_on), (Action.disconnect, Action.reconnect))
+  var cluster = Cluster.new(one_block([(10, away, 0), (10, away, 1), (100, back, 0)]))
+  expect cluster.run_until(100).has(:declared_missing(0)) and cluster.holders() == [0, 2, 4]
+  expect cluster.run_until(200).has(:heard_again(0)) and cluster.holders() == [2, 4]
+}
+
+test "a short outage causes no copying" {
+  var cluster = Cluster.new(one_block([(10, :power_off, 0), (15, :power_on, 0)]))
+  expect cluster.run_until(100) == [:incident(:power_off, 0), :incident(:power_on, 0)]
+}
+
+test "a wiped node gets its copy back without going missing" {
+  var cluster = Cluster.new(one_block([(10, :wipe, 0)]))
+  events = cluster.run_until(100)
+  expect events.has(:stored(0, 0)) and not events.has(:declared_missing(0))
+}
+
+test "a retiring node's copy is replaced before it's deleted" {
+  var cluster = Cluster.new(one_block([(10, :retire, 0)]))
+  changes = cluster.run_until(100).filter(event => event is :stored(_, _) | :deleted(_, _))
+  expect changes == [:stored(0, 1), :deleted(0, 0)]
+}
+
+test "a retiring node keeps its copy while no other rack can take it" {
+  var cluster = Cluster.new(one_block([
+    (0, :power_off, 1),
+    (0, :power_off, 4),
+    (0, :power_off, 5),
+    (10, :retire, 0),
+  ]))
+
+  cluster.run_until(200)
+  expect cluster.holders() == [0, 2, 3]
+}
+
+test "a copy whose only source dies is never finished" {
+  var cluster = Cluster.new(one_block([(10, :wipe, 0), (40, :wipe, 2)], size: 50))
+  cluster.run_until(40)
+  expect cluster.machines[0].node.downloads[0].received.size > 0
+  cluster.run_until(200)
+  expect cluster.holders().is_empty() and cluster.coordinator.transfers.is_empty()
+}

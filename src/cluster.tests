@@ -1,4 +1,7 @@
+import ./audit { Audit, check_settled }
+import ./network { Conditions }
 import ./samples { one_block }
+import ./storms { storm }
 
 fn Cluster.run_until(edit self, end: Tick) -> ignorable List<Event> {
   var events = List<Event>()
@@ -57,4 +60,30 @@ test "a copy whose only source dies is never finished" {
   expect cluster.machines[0].node.downloads[0].received.size > 0
   cluster.run_until(200)
   expect cluster.holders().is_empty() and cluster.coordinator.transfers.is_empty()
+}
+
+// Audits every tick of a storm, and then mends the network and lets the cluster settle.
+fn weather(seed: Int) -> Audit {
+  var cluster = Cluster.new(storm(seed)), audit = Audit.new()
+  while not cluster.is_over() { audit.step(edit cluster) }
+
+  cluster.network = Network.new(Conditions {}, seed)
+  for _ in 0..300 { audit.step(edit cluster) }
+  check_settled(cluster)
+  audit
+}
+
+test "every rule holds through a storm, and the cluster settles after it" (seed: Int) {
+  set_time_limit(120s)
+  _ = weather(seed)
+}
+
+test "storms give the coordinator plenty to repair and to trim" {
+  audits = List.filled_by(20, seed => weather(seed))
+  expect audits.sum(audit => audit.repairs) > 50 and audits.sum(audit => audit.deletions) > 50
+}
+
+test "the same scenario gives the same run" (seed: Int) {
+  var first = Cluster.new(storm(seed)), second = Cluster.new(storm(seed))
+  expect first.run_until(60) == second.run_until(60)
 }

@@ -1,0 +1,134 @@
+// Checks a running cluster against the rules in NOTES.md, slowly and from the outside. It calls
+// none of the code that plans repairs or trims.
+import ./cluster { Cluster, Step }
+import ./messages { Transfer }
+import ./placement { BlockId, NodeId }
+
+pub type Audit {
+  wiped_at: Map<(BlockId, NodeId), Int> = Map(),
+  fetching_for: Map<(BlockId, NodeId), Int> = Map(),
+  pub readonly repairs: Int = 0,
+  pub readonly deletions: Int = 0,
+}
+
+pub fn Audit.new() -> Audit { Audit {} }
+
+pub fn Audit.step(edit self, edit cluster: Cluster) {
+  held_before = cluster.machines.map(machine => machine.node.blocks)
+  step = cluster.step()
+  for event in step.events {
+    match event {
+      :incident(:wipe, node) => for block in held_before[node] {
+        @wiped_at[(block, node)] = step.at
+      }
+      :deleted(block, _) => @check_deletion(cluster, block)
+      :stored(block, node) => @check_new_copy(cluster, block, node)
+      else => {}
+    }
+  }
+
+  var fetching_for = Map<(BlockId, NodeId), Int>()
+  for id, machine in cluster.machines {
+    expect machine.node.transfers.size <= cluster.scenario.layout.nodes[id].transfer_limit
+    for block, _ in machine.node.downloads {
+      fetching_for[(block, id)] = (@fetching_for.get((block, id)) else 0) + 1
+      expect not machine.node.blocks.has(block)
+    }
+  }
+
+  @fetching_for = fetching_for
+  if step.at % cluster.scenario.report_every == 0 { check_priority(cluster, step) }
+}
+
+fn nodes_where(cluster: Cluster, is_wanted: fn(NodeId) -> Bool) -> List<NodeId> {
+  List.filled_by(cluster.machines.size, id => NodeId(id)).filter(is_wanted)
+}
+
+fn racks_of(cluster: Cluster, nodes: [NodeId]) -> Int {
+  Set.of(nodes.map(node => cluster.scenario.layout.nodes[node].rack)).size
+}
+
+fn is_enough(cluster: Cluster, block: BlockId, nodes: [NodeId]) -> Bool {
+  need = cluster.scenario.layout.blocks[block].need
+  nodes.size >= need.copies and racks_of(cluster, nodes) >= need.racks
+}
+
+// Enough copies are really on disks, apart from those wiped too lately for the news to have spread.
+fn Audit.check_deletion(edit self, cluster: Cluster, block: BlockId) {
+  @deletions += 1
+  news_takes = cluster.scenario.missing_after + 2 * cluster.scenario.network.max_delay
+  left = nodes_where(cluster, node => {
+    cluster.machines[node].node.blocks.has(block)
+      or (@wiped_at.get((block, node)) is some(at) and cluster.now - at <= news_takes)
+  })
+
+  expect is_enough(cluster, block, left)
+}
+
+// A node asks for one chunk a tick, so a copy that appears any sooner is unfinished.
+fn Audit.check_new_copy(edit self, cluster: Cluster, block: BlockId, node: NodeId) {
+  @repairs += 1
+  expect @fetching_for[(block, node)] >= cluster.scenario.layout.blocks[block].chunks
+}
+
+fn known_holders(cluster: Cluster, block: BlockId) -> List<NodeId> {
+  nodes_where(cluster, node => {
+    peer = cluster.coordinator.peers[node]
+    peer.standing == :present and peer.blocks.has(block) and not peer.deleting.has(block)
+  })
+}
+
+fn could_start(cluster: Cluster, running: [Transfer], block: BlockId) -> Bool {
+  peers = cluster.coordinator.peers
+  free = nodes_where(cluster, node => {
+    running.count(each => each.source == node or each.target == node)
+      < cluster.scenario.layout.nodes[node].transfer_limit
+  })
+
+  holders = known_holders(cluster, block)
+  planned = holders.filter(node => not peers[node].is_retiring)
+    + running.filter(each => each.block == block).map(each => each.target)
+  if is_enough(cluster, block, planned) or not holders.any(node => free.has(node)) { return false }
+  free.any(node => {
+    is_open = peers[node].standing == :present and not peers[node].is_retiring
+    helps = planned.size < cluster.scenario.layout.blocks[block].need.copies
+      or racks_of(cluster, planned + [node]) > racks_of(cluster, planned)
+    is_open and helps and not planned.has(node)
+  })
+}
+
+// Replays the round's new repairs. None passed over a block with fewer copies, and none was left
+// out.
+fn check_priority(cluster: Cluster, step: Step) {
+  if cluster.coordinator.peers.any(peer => peer.standing == :awaited) { return }
+  transfers = cluster.coordinator.transfers
+  started = step.events.count(event => event is :decided(:started(_, _)))
+  for block in 0..cluster.scenario.layout.blocks.size {
+    expect not could_start(cluster, transfers, block)
+    for at in transfers.size - started..transfers.size {
+      if could_start(cluster, transfers[..at], block) {
+        expect known_holders(cluster, transfers[at].block).size
+          <= known_holders(cluster, block).size
+      } else {
+        expect transfers[at].block != block
+      }
+    }
+  }
+}
+
+// For a cluster that has been left in peace. Each block that can still be read has exactly the
+// copies that it needs, none on a retiring node, or else is as near to that as the remaining nodes
+// allow.
+pub fn check_settled(cluster: Cluster) {
+  expect cluster.coordinator.transfers.is_empty()
+  up = nodes_where(cluster, node => cluster.machines[node].is_reachable())
+  staying = up.filter(node => not cluster.coordinator.peers[node].is_retiring)
+  for id, block in cluster.scenario.layout.blocks {
+    holders = up.filter(node => cluster.machines[node].node.blocks.has(id))
+    if holders.is_empty() { continue }
+    kept = holders.filter(node => staying.has(node))
+    expect kept.size >= min(block.need.copies, staying.size)
+    expect racks_of(cluster, kept) >= min(block.need.racks, racks_of(cluster, staying))
+    if is_enough(cluster, id, staying) { expect holders.size == block.need.copies }
+  }
+}

@@ -90,6 +90,10 @@ pub fn Timeline.at_end(self, block: BlockId) -> Condition {
   @worst(block, @ticks - 1, @ticks).condition
 }
 
+pub fn Timeline.ends_safe(self) -> Bool {
+  @changes.all(changes => changes.last()?.reading.condition == :safe)
+}
+
 // An unbroken run of ticks in which a block wasn't safe.
 pub data Period {
   block: BlockId,

@@ -1,0 +1,92 @@
+// Writes the results of a run for a person to read.
+import unicode
+import ./cluster { Cluster }
+import ./layout { Layout }
+import ./timeline { Condition, Period, Reading, Timeline }
+
+const max_columns = 60
+const columns_per_label = 10
+const legend = ". safe   1-9 or + endangered, with that many copies   0 unreachable   X lost"
+
+pub fn results(cluster: Cluster, timeline: Timeline) -> Text {
+  layout = cluster.scenario.layout
+  periods = timeline.periods()
+  if periods.is_empty() {
+    return "No block was ever endangered.\n\n{summary(cluster, timeline)}"
+  }
+
+  [
+    chart(layout, timeline, periods),
+    period_table(layout, periods),
+    summary(cluster, timeline),
+  ].join("\n")
+}
+
+// Has a row for each block that was ever unsafe. A column shows the worst of its ticks, so even the
+// shortest danger is seen.
+fn chart(layout: Layout, timeline: Timeline, periods: [Period]) -> Text {
+  width = timeline.ticks.ceil_div(max_columns)
+  var axis = ""
+  for from in 0..timeline.ticks by width * columns_per_label {
+    axis.add("{from}".pad_end(columns_per_label))
+  }
+
+  var rows: List<List<Text>> = [["tick", axis.trim_end()]]
+  for block in Set.of(periods.map(period => period.block)) {
+    var marks = ""
+    for from in 0..timeline.ticks by width {
+      marks.add(mark(timeline.worst(block, from, min(from + width, timeline.ticks))))
+    }
+
+    rows.push([layout.blocks[block].name, marks])
+  }
+
+  title = "Timeline, with {width.with_noun("tick", "ticks")} to a column"
+  "{title}\n{unicode.format_table(rows, [])}{legend}\n"
+}
+
+fn mark(reading: Reading) -> Text {
+  match reading.condition {
+    :safe => "."
+    :endangered => if reading.copies <= 9 { "{reading.copies}" } else { "+" }
+    :unreachable => "0"
+    :lost => "X"
+  }
+}
+
+fn period_table(layout: Layout, periods: [Period]) -> Text {
+  var rows: List<List<Text>> = [
+    ["block", "from", "safe at", "ticks", "fewest copies", "fewest racks", "worst"],
+  ]
+
+  for period in periods {
+    block = layout.blocks[period.block]
+    rows.push([
+      block.name,
+      "{period.from}",
+      if period.safe_at is some(tick) { "{tick}" } else { "-" },
+      "{period.ticks}",
+      "{period.worst.copies} of {block.need.copies}",
+      "{period.worst.racks} of {block.need.racks}",
+      period.worst.condition.name,
+    ])
+  }
+
+  unicode.format_table(rows, [:left, :right, :right, :right, :right, :right])
+}
+
+fn summary(cluster: Cluster, timeline: Timeline) -> Text {
+  layout = cluster.scenario.layout
+  endings = List.filled_by(layout.blocks.size, block => timeline.at_end(block))
+  counts =
+    Condition.all.map(condition => "{endings.count(each => each == condition)} {condition.name}")
+  var text = "Blocks after {timeline.ticks.with_noun("tick", "ticks")}: {counts.join(", ")}.\n"
+  for node, peer in cluster.coordinator.peers {
+    if not peer.is_retiring { continue }
+    held = cluster.machines[node].node.blocks.size
+    state = if held == 0 { "is empty" } else { "still holds {held.with_noun("copy", "copies")}" }
+    text.add("Retiring node {layout.nodes[node].name} {state}.\n")
+  }
+
+  text
+}

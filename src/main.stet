@@ -1,8 +1,9 @@
-// rack-repair [FILE] [--seed N]
+// rack-repair [FILE] [--log] [--seed N]
 import cli
 import io
 import system
 import ./cluster { Cluster }
+import ./event_log
 import ./output
 import ./scenario { Scenario }
 import ./timeline { Timeline }
@@ -11,6 +12,7 @@ import ./timeline { Timeline }
 // Exits with 0 if every block is safe at the end, and with 1 if not.
 data Options {
   file: cli.File?,  // a scenario in JSON, which is otherwise read from standard input
+  log: Bool,        // first print each failure, decision and change to a disk
   seed: Int?,       // use this seed for the network, in place of the scenario's
 }
 
@@ -23,14 +25,16 @@ fn read_scenario(options: Options) -> Scenario {
 }
 
 // Returns true if every block is safe at the end.
-fn run(take loaded: Scenario, print: fn([u8]) fails io.Error) -> Bool {
+fn run(take loaded: Scenario, is_logging: Bool, print: fn([u8]) fails io.Error) -> Bool {
   blocks = loaded.layout.blocks.size
   var cluster = Cluster.new(loaded), timeline = Timeline.new(blocks)
   while not cluster.is_over() {
     step = cluster.step()
     timeline.record(cluster, step)
+    if is_logging { print(event_log.lines(cluster.scenario.layout, step)) }
   }
 
+  if is_logging { print("\n") }
   print(output.results(cluster, timeline))
   timeline.ends_safe()
 }
@@ -50,7 +54,7 @@ fn main() -> u8 {
   }
 
   var ends_safe = false
-  io.with_stdout(print => ends_safe = run(loaded, print)) catch e {
+  io.with_stdout(print => ends_safe = run(loaded, options.log, print)) catch e {
     return report_error(3, "the output is incomplete: {e}")
   }
 

@@ -99,3 +99,34 @@ test "a reader that goes away ends the tool with 141" with scenarios {
     expect process.wait_for_exit(1m) == 141
   })
 }
+
+test "--log tells the story of a run before its results" with scenarios {
+  input = """
+    \{
+      "racks": [\{"name": "a", "nodes": ["a1"]}, \{"name": "b", "nodes": ["b1", "b2"]}],
+      "blocks": [\{"name": "x", "copies": 2, "on": ["a1", "b1"]}],
+      "events": [
+        \{"at": 3, "action": "disconnect", "node": "b1"},
+        \{"at": 50, "action": "reconnect", "node": "b1"}
+      ],
+      "ticks": 80
+    }
+    """
+
+  log = [
+    "    3  b1 is disconnected",
+    "   23  coordinator: b1 is missing",
+    "   25  coordinator: copy x from a1 to b2 (1 known copy)",
+    "   30  b2 finishes a copy of x",
+    "   35  coordinator: done copying x from a1 to b2",
+    "   50  b1 is reconnected",
+    "   52  coordinator: b1 is back",
+    "   65  coordinator: trim x from b1",
+    "   66  b1 deletes its copy of x",
+  ]
+
+  with_tool(() => {
+    stdout = "{log.join("\n")}\n\n{run_command("", input: input).stdout}"
+    expect run_command("--log", input: input) == CommandResult { stdout }
+  })
+}

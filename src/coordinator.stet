@@ -4,7 +4,7 @@ import ./layout { Layout, Tick }
 import ./messages { Orders, Report, Round, Transfer }
 import ./peer { Peer }
 import ./placement { BlockId, NodeId, Positive, meets }
-import ./repair { Plan }
+import ./repair { Plan, can_start, is_most_urgent }
 import ./survey { reported_copies, survey }
 import ./trim { Deletion, Trimmer, confirmed_elsewhere }
 
@@ -61,6 +61,20 @@ spec fn can_lose(before: Coordinator, block: BlockId, node: NodeId) -> Bool {
 pub fn Coordinator.run_round(edit self) -> Outcome {
   claim result.orders.size == @peers.size
 
+  // Each new repair is the most urgent that could start, and none that could start is left out.
+  spec known = survey(old @layout, old @peers)
+  claim every at, transfer in @transfers {
+    (old @transfers).has(transfer) or is_most_urgent(known, @transfers[..at], transfer)
+  }
+
+  claim if (old @peers).all(peer => peer.standing is not :awaited) {
+    every repair: Transfer { not can_start(known, @transfers, repair) }
+  }
+
+  claim every node, orders in result.orders {
+    orders.transfers == @transfers.filter(transfer => transfer.involves(node))
+  }
+
   // No node is ordered to take part in more transfers than its limit.
   claim every node, orders in result.orders {
     orders.transfers.size <= (old @layout).nodes[node].transfer_limit
@@ -94,7 +108,7 @@ pub fn Coordinator.run_round(edit self) -> Outcome {
 
   orders = List.filled_by(@peers.size, node => Orders {
     round: @round,
-    transfers: plan.transfers.filter(transfer => transfer.involves(node)),
+    transfers: plan.transfers_of(node),
     deletions: deletions.filter(deletion => deletion.node == node).map(deletion => deletion.block),
   })
 
@@ -117,7 +131,12 @@ fn expect_deletions(edit peers: [Peer], deletions: [Deletion], round: Round) {
 
 // A transfer that's under way and still useful is never interrupted for a more urgent one.
 fn schedule(edit plan: Plan, under_way: [Transfer], edit decisions: List<Decision>) {
+  proved require plan.transfers.is_empty()
   claim plan.known == (old plan).known
+  claim every repair: Transfer { not can_start(plan.known, plan.transfers, repair) }
+  claim every at, transfer in plan.transfers {
+    under_way.has(transfer) or is_most_urgent(plan.known, plan.transfers[..at], transfer)
+  }
 
   for transfer in under_way {
     if plan.carry_over(transfer) { continue }

@@ -69,6 +69,12 @@ pub fn Plan.new(take known: Picture) -> Plan {
   Plan { known, transfers: [], busy }
 }
 
+pub fn Plan.transfers_of(self, node: NodeId) -> List<Transfer> {
+  claim result.size == load(@transfers, node)
+
+  @transfers.filter(transfer => transfer.involves(node))
+}
+
 fn Plan.expected(self, block: BlockId) -> List<Site> {
   claim result == expected_sites(@known, @transfers, block)
 

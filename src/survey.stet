@@ -39,6 +39,9 @@ pub fn survey(layout: Layout, peers: [Peer]) -> Picture {
 
   claim every node, host in result.hosts {
     host.transfer_limit == layout.nodes[node].transfer_limit
+      and host.rack == layout.nodes[node].rack
+      and host.is_present == (peers[node].standing is :present)
+      and host.is_retiring == peers[node].is_retiring
   }
 
   var blocks =

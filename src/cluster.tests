@@ -62,6 +62,18 @@ test "a copy whose only source dies is never finished" {
   expect cluster.holders().is_empty() and cluster.coordinator.transfers.is_empty()
 }
 
+// No coordinator could avoid this, since the news of the failure is still on its way.
+test "a copy that's lost just as another is trimmed is made again" {
+  var quiet = Cluster.new(one_block([(10, :retire, 0)]))
+  while not quiet.step().events.any(event => event is :decided(:trimmed(_))) {}
+
+  var cluster = Cluster.new(one_block([(10, :retire, 0), (quiet.now, :wipe, 2)]))
+  cluster.run_until(quiet.now + 2)
+  expect cluster.holders() == [1]
+  cluster.run_until(200)
+  expect cluster.holders() == [1, 2]
+}
+
 // Audits every tick of a storm, and then mends the network and lets the cluster settle.
 fn weather(seed: Int) -> Audit {
   var cluster = Cluster.new(storm(seed)), audit = Audit.new()

@@ -1,0 +1,39 @@
+#!/bin/sh
+set -eu
+# Runs 100 nodes in 10 racks with 20,000 blocks. A rack goes dark and returns, and a node retires.
+
+awk 'BEGIN {
+  printf "{\"ticks\": 1200, \"transfer_limit\": 8, \"racks\": ["
+  for (rack = 0; rack < 10; rack++) {
+    printf "%s{\"name\": \"r%d\", \"nodes\": [", (rack ? "," : ""), rack
+    for (node = 0; node < 10; node++) printf "%s\"n%d%d\"", (node ? "," : ""), rack, node
+    printf "]}"
+  }
+
+  # Two copies share a rack, and the third is in another.
+  printf "], \"blocks\": ["
+  for (block = 0; block < 20000; block++) {
+    rack = block % 10
+    node = int(block / 10) % 10
+    other = (rack + 1 + int(block / 100) % 9) % 10
+    printf "%s{\"name\": \"b%d\", \"size\": 2, ", (block ? "," : ""), block
+    printf "\"on\": [\"n%d%d\", \"n%d%d\", \"n%d%d\"]}", rack, node, rack, (node + 1) % 10, other, node
+  }
+
+  printf "], \"events\": ["
+  printf "{\"at\": 10, \"action\": \"power_off\", \"rack\": \"r0\"},"
+  printf "{\"at\": 300, \"action\": \"retire\", \"node\": \"n10\"},"
+  printf "{\"at\": 600, \"action\": \"power_on\", \"rack\": \"r0\"}]}"
+}' > scenario.json
+
+"$PROGRAM" scenario.json > out
+
+cat > expected <<'END'
+Blocks after 1,200 ticks: 20000 safe, 0 endangered, 0 unreachable, 0 lost.
+Retiring node n10 is empty.
+END
+tail -n 2 out | diff expected -
+
+# Just the blocks that had a copy in the dark rack were endangered, once each, and from tick 10.
+test "$(grep -c ' endangered$' out)" = "$(grep -o '"on": [^]]*"n0' scenario.json | grep -c .)"
+test "$(awk '/ endangered$/ && $2 != 10' out)" = ""

@@ -21,7 +21,10 @@ pub fn Audit.step(edit self, edit cluster: Cluster) {
       :incident(:wipe, node) => for block in held_before[node] {
         @wiped_at[(block, node)] = step.at
       }
-      :deleted(block, _) => @check_deletion(cluster, block)
+      :deleted(block, node) => {
+        expect not known_holders(cluster, block).has(node)
+        @check_deletion(cluster, block)
+      }
       :stored(block, node) => @check_new_copy(cluster, block, node)
       else => {}
     }

@@ -24,3 +24,27 @@
    and racks, extras are removed and retiring nodes are emptied, if enough nodes and racks are left.
 6. The timeline shows what was really on the nodes, and not what the coordinator believed.
 7. The same scenario and seed always give the same run.
+
+## Other rules
+
+- The coordinator never fails. It starts out knowing no copies, and starts no repair until every node
+  has reported or gone missing.
+- A transfer that's under way isn't interrupted for a more urgent one. It's canceled if either end
+  goes missing, its source loses the block, its target retires or the block no longer needs it.
+- Among blocks with equally few known copies, the one with the fewest transfers under way goes first,
+  then the one in the fewest racks, and then the first in the scenario.
+- A copy is read from the least busy holder. It's written to a new rack if one has a free node, and
+  then to the node with the fewest blocks. Disks never fill up.
+- A trim takes a retiring node's copy first, then one from the block's most crowded rack, and then the
+  one on the node with the most blocks. Copies are never moved just to balance the nodes.
+- A retiring node's copies count as known when ranking repairs, and as real on the timeline. So
+  emptying a node waits behind real losses. Retirement can't be undone.
+- A wiped node keeps its name, its report count and the number of its latest orders.
+- Events in the same tick happen in the scenario's order, before anything else in that tick. One that
+  changes nothing, such as powering on a running node, is allowed. A message that's already on its way
+  still arrives if its sender fails.
+- The timeline shows the state at the end of each tick, and a column shows the worst of its ticks.
+  Blocks that were always safe are left out.
+- A scenario is refused if it has an unknown field, a name that's repeated, unknown or not one word, an
+  empty rack, an event after the last tick, a need that the whole layout couldn't meet, or a
+  `missing_after` that isn't above `report_every`. A block may start with too few copies, or none.

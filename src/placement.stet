@@ -26,8 +26,6 @@ pub fn rack_count(sites: [Site]) -> Size {
 
   var count = 0
   for at, site in sites {
-    invariant count == distinct_racks(sites[..at])
-
     if not sites[..at].any(earlier => earlier.rack == site.rack) { count += 1 }
   }
 

@@ -225,6 +225,7 @@ pub fn Plan.fill(edit self) {
 
   var queue = Heap.of(@turns(), goes_before)
   loop {
+    // Each repair that's been added so far was the most urgent at its turn.
     invariant @known == old @known and (old @transfers).is_prefix_of(@transfers)
     invariant is_heap(queue.items(), goes_before) and are_accurate(@known, queue.items())
     invariant cover_all_repairs(@known, @transfers, queue.items())
@@ -236,6 +237,8 @@ pub fn Plan.fill(edit self) {
 
     // A block that can't start now can't later in this round, so it leaves the queue.
     repair = @best_repair(turn.block) else continue
+
+    // Every block that could start is in the queue, and this one had the fewest copies there.
     prove is_most_urgent(@known, @transfers, repair)
     proof starting_enables_nothing(@known, @transfers, repair)
     @add(repair)

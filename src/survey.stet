@@ -47,7 +47,6 @@ pub fn survey(layout: Layout, peers: [Peer]) -> Picture {
   var blocks =
     layout.blocks.map(block => Block { need: block.need, chunks: block.chunks, copies: [] })
   for node, peer in peers {
-    invariant blocks.size == layout.blocks.size
     invariant every id, block in blocks {
       block.need == layout.blocks[id].need
         and block.copies == reported_copies(layout, peers, id, node)

@@ -21,6 +21,13 @@ pub type Peer {
   // moment, so it doesn't count until a report shows what became of those orders.
   pub readonly deleting: Map<BlockId, Round> = Map(),
 }
+  // Only a newer report changes what the node is thought to hold, or settles a deletion.
+  claim every method {
+    @sequence > old @sequence or (@blocks == old @blocks and @obeyed == old @obeyed)
+  }
+  claim every method {
+    every block, round in old @deleting { round <= @obeyed or @deleting.has(block) }
+  }
 
 pub fn Peer.new() -> Peer { Peer {} }
 

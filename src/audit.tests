@@ -1,6 +1,7 @@
 // Checks a running cluster against the rules in NOTES.md, slowly and from the outside. It calls
 // none of the code that plans repairs or trims.
 import ./cluster { Cluster, Step }
+import ./failure_audit { check_failures, is_up }
 import ./messages { Transfer }
 import ./placement { BlockId, NodeId }
 
@@ -14,11 +15,12 @@ pub type Audit {
 pub fn Audit.new() -> Audit { Audit {} }
 
 pub fn Audit.step(edit self, edit cluster: Cluster) {
-  held_before = cluster.machines.map(machine => machine.node.blocks)
+  before = cluster
   step = cluster.step()
+  check_failures(before, cluster, step)
   for event in step.events {
     match event {
-      :incident(:wipe, node) => for block in held_before[node] {
+      :incident(:wipe, node) => for block in before.machines[node].node.blocks {
         @wiped_at[(block, node)] = step.at
       }
       :deleted(block, node) => {
@@ -124,7 +126,7 @@ fn check_priority(cluster: Cluster, step: Step) {
 // allow.
 pub fn check_settled(cluster: Cluster) {
   expect cluster.coordinator.transfers.is_empty()
-  up = nodes_where(cluster, node => cluster.machines[node].is_reachable())
+  up = nodes_where(cluster, node => is_up(cluster.machines[node]))
   staying = up.filter(node => not cluster.coordinator.peers[node].is_retiring)
   for id, block in cluster.scenario.layout.blocks {
     holders = up.filter(node => cluster.machines[node].node.blocks.has(id))

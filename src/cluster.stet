@@ -28,7 +28,7 @@ pub type Cluster {
   pub readonly machines: List<Machine>,
   pub readonly coordinator: Coordinator,
   pub readonly now: Tick = 0,
-  network: Network,
+  pub readonly network: Network,
   incidents_done: Size = 0,
 }
 

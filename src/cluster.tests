@@ -62,13 +62,72 @@ test "a copy whose only source dies is never finished" {
   expect cluster.holders().is_empty() and cluster.coordinator.transfers.is_empty()
 }
 
+// Node 0 is partway through fetching the block from node 2, and tick 40 is next.
+fn while_copying(later: [(Tick, Action, NodeId)]) -> Cluster {
+  var cluster = Cluster.new(one_block([(10, :wipe, 0)] + later, size: 50))
+  cluster.run_until(40)
+  expect cluster.chunks_fetched() > 0
+  cluster
+}
+
+fn Cluster.chunks_fetched(self) -> Int { @machines[0].node.downloads[0].received.size }
+
+test "a source that's down sends no more chunks, though those on their way arrive" {
+  var cluster = while_copying([(40, each(Action.power_off, Action.disconnect), 2)])
+  at_failure = cluster.chunks_fetched()
+  cluster.run_until(42)
+  arrived = cluster.chunks_fetched()
+  cluster.run_until(55)
+  expect at_failure < arrived and cluster.chunks_fetched() == arrived
+}
+
+test "a disconnected target gets no chunks, and later goes on from where it was" {
+  var cluster = while_copying([(40, :disconnect, 0), (50, :reconnect, 0)])
+  at_failure = cluster.chunks_fetched()
+  cluster.run_until(51)
+  expect cluster.chunks_fetched() == at_failure
+  expect cluster.run_until(200).has(:stored(0, 0))
+}
+
+test "even the shortest power cut loses an unfinished copy" {
+  var cluster = while_copying([(40, :power_off, 0), (each(40, 45), :power_on, 0)])
+  cluster.run_until(41)
+  expect cluster.machines[0].node.downloads.is_empty()
+  expect cluster.run_until(200).has(:stored(0, 0))
+}
+
+test "a node that's down when a deletion arrives keeps its copy until it's back" {
+  (away, back) = each((Action.power_off, Action.power_on), (Action.disconnect, Action.reconnect))
+  var cluster =
+    Cluster.new(one_block([(10, :retire, 0), (tick_after_trim(), away, 0), (100, back, 0)]))
+  cluster.run_until(100)
+  expect cluster.holders() == [0, 1, 2]
+  cluster.run_until(200)
+  expect cluster.holders() == [1, 2]
+}
+
+test "a node that's both off and disconnected needs both mended" {
+  mend = each(Action.power_on, Action.reconnect)
+  var cluster = Cluster.new(one_block([(10, :power_off, 0), (10, :disconnect, 0), (11, mend, 0)]))
+  events = cluster.run_until(200)
+  expect events.has(:declared_missing(0)) and not events.has(:heard_again(0))
+}
+
+// The first tick at which node 0, having retired at tick 10, could get the order to delete.
+fn tick_after_trim() -> Tick {
+  var quiet = Cluster.new(one_block([(10, :retire, 0)]))
+  while not quiet.step().events.any(event => event is :decided(:trimmed(_))) {
+    expect not quiet.is_over()
+  }
+
+  quiet.now
+}
+
 // No coordinator could avoid this, since the news of the failure is still on its way.
 test "a copy that's lost just as another is trimmed is made again" {
-  var quiet = Cluster.new(one_block([(10, :retire, 0)]))
-  while not quiet.step().events.any(event => event is :decided(:trimmed(_))) {}
-
-  var cluster = Cluster.new(one_block([(10, :retire, 0), (quiet.now, :wipe, 2)]))
-  cluster.run_until(quiet.now + 2)
+  at = tick_after_trim()
+  var cluster = Cluster.new(one_block([(10, :retire, 0), (at, :wipe, 2)]))
+  cluster.run_until(at + 2)
   expect cluster.holders() == [1]
   cluster.run_until(200)
   expect cluster.holders() == [1, 2]

@@ -16,14 +16,14 @@ pub data Conditions {
 // A report goes to the coordinator, a request to its transfer's source and a reply to its target.
 pub type Message = report(Report) | orders(to: NodeId, Orders) | request(Chunk) | reply(Chunk)
 
-data InFlight { due: Tick, serial: Size, message: Message }
+pub data InFlight { due: Tick, serial: Size, message: Message }
 
 fn arrives_before(a: InFlight, b: InFlight) -> Bool { (a.due, a.serial) < (b.due, b.serial) }
 
 pub type Network {
   conditions: Conditions,
   rng: random.Rng,
-  in_flight: Heap<InFlight>,
+  pub readonly in_flight: Heap<InFlight>,
   launched: Size = 0,
 }
 

@@ -1,13 +1,13 @@
 // Checks a running cluster against the rules in NOTES.md, slowly and from the outside. It calls
 // none of the code that plans repairs or trims.
 import ./cluster { Cluster, Step }
-import ./failure_audit { check_failures, is_up }
+import ./failure_audit { check_failures, is_up, sent_between }
 import ./messages { Transfer }
 import ./placement { BlockId, NodeId }
 
 pub type Audit {
   wiped_at: Map<(BlockId, NodeId), Int> = Map(),
-  fetching_for: Map<(BlockId, NodeId), Int> = Map(),
+  chunks_arrived: Map<(BlockId, NodeId), Set<Int>> = Map(),
   pub readonly repairs: Int = 0,
   pub readonly deletions: Int = 0,
 }
@@ -18,6 +18,8 @@ pub fn Audit.step(edit self, edit cluster: Cluster) {
   before = cluster
   step = cluster.step()
   check_failures(before, cluster, step)
+  check_requests(before, cluster)
+  @note_chunks(before, cluster, step)
   for event in step.events {
     match event {
       :incident(:wipe, node) => for block in before.machines[node].node.blocks {
@@ -32,16 +34,11 @@ pub fn Audit.step(edit self, edit cluster: Cluster) {
     }
   }
 
-  var fetching_for = Map<(BlockId, NodeId), Int>()
   for id, machine in cluster.machines {
     expect machine.node.transfers.size <= cluster.scenario.layout.nodes[id].transfer_limit
-    for block, _ in machine.node.downloads {
-      fetching_for[(block, id)] = (@fetching_for.get((block, id)) else 0) + 1
-      expect not machine.node.blocks.has(block)
-    }
+    for block, _ in machine.node.downloads { expect not machine.node.blocks.has(block) }
   }
 
-  @fetching_for = fetching_for
   if step.at % cluster.scenario.report_every == 0 { check_priority(cluster, step) }
 }
 
@@ -70,10 +67,36 @@ fn Audit.check_deletion(edit self, cluster: Cluster, block: BlockId) {
   expect is_enough(cluster, block, left)
 }
 
-// A node asks for one chunk a tick, so a copy that appears any sooner is unfinished.
+// Reads from the network which chunks have reached each node since it last lost power or data.
+fn Audit.note_chunks(edit self, before: Cluster, after: Cluster, step: Step) {
+  for event in step.events {
+    :incident(:power_off | :wipe, struck) = event else continue
+    @chunks_arrived.retain((key, _) => key.1 != struck)
+  }
+
+  for sent in before.network.in_flight.unordered() {
+    :reply(chunk) = sent.message else continue
+    (block, target) = (chunk.transfer.block, chunk.transfer.target)
+    if sent.due <= step.at and is_up(after.machines[target]) {
+      @chunks_arrived.get_or_insert((block, target), Set()).add(chunk.index)
+    }
+  }
+}
+
 fn Audit.check_new_copy(edit self, cluster: Cluster, block: BlockId, node: NodeId) {
   @repairs += 1
-  expect @fetching_for[(block, node)] >= cluster.scenario.layout.blocks[block].chunks
+  arrived = @chunks_arrived.swap_remove((block, node)) else Set<Int>()
+  for chunk in 0..cluster.scenario.layout.blocks[block].chunks { expect arrived.has(chunk) }
+}
+
+// A node asks for at most one chunk of a block in a tick, though the network may repeat that.
+fn check_requests(before: Cluster, after: Cluster) {
+  var asked = Map<(BlockId, NodeId), Size>()
+  for message in sent_between(before, after) {
+    :request(chunk) = message else continue
+    first = asked.get_or_insert((chunk.transfer.block, chunk.transfer.target), chunk.index)
+    expect chunk.index == first
+  }
 }
 
 fn known_holders(cluster: Cluster, block: BlockId) -> List<NodeId> {

@@ -149,6 +149,9 @@ test "every rule holds through a storm, and the cluster settles after it" (seed:
   _ = weather(seed)
 }
 
+// In this storm, a transfer is canceled and started again while its chunks are on their way.
+test "chunks that were asked for before a transfer restarted can finish it" { _ = weather(319) }
+
 test "storms give the coordinator plenty to repair and to trim" {
   audits = List.filled_by(20, seed => weather(seed))
   expect audits.sum(audit => audit.repairs) > 50 and audits.sum(audit => audit.deletions) > 50

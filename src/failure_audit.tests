@@ -1,5 +1,6 @@
 // Checks that a tick's failures did to each node what README.md says, and nothing more.
 import ./cluster { Cluster, Machine, Step }
+import ./network { Message }
 import ./placement { NodeId }
 import ./scenario { Action }
 
@@ -8,7 +9,7 @@ pub fn is_up(machine: Machine) -> Bool { machine.is_powered and machine.is_conne
 
 pub fn check_failures(before: Cluster, after: Cluster, step: Step) {
   due = before.scenario.incidents.filter(incident => incident.at == step.at)
-  talkers = senders(before, after)
+  sent = sent_between(before, after)
   for id, machine in after.machines {
     was = before.machines[id]
     actions = due.filter(incident => incident.node == id).map(incident => incident.action)
@@ -30,7 +31,7 @@ pub fn check_failures(before: Cluster, after: Cluster, step: Step) {
 
     expect machine.node.blocks == held
     if not is_up(machine) {
-      expect not talkers.has(id)
+      expect not sent.any(message => is_from(message, id))
       check_idle(was, machine, actions)
     }
   }
@@ -41,16 +42,18 @@ fn is_left_on(was_on: Bool, actions: [Action], on: Action, off: Action) -> Bool 
   last == on
 }
 
-// The nodes that have put a message on the network.
-fn senders(before: Cluster, after: Cluster) -> List<NodeId> {
+pub fn sent_between(before: Cluster, after: Cluster) -> List<Message> {
   latest = before.network.in_flight.unordered().map(sent => sent.serial).max() else 0
-  after.network.in_flight.unordered().filter_map(sent => match sent.message {
-    _ if sent.serial <= latest => none
-    :report(report) => report.node
-    :request(chunk) => chunk.transfer.target
-    :reply(chunk) => chunk.transfer.source
-    :orders(_, _) => none
-  })
+  after.network.in_flight.unordered().filter(sent => sent.serial > latest).map(sent => sent.message)
+}
+
+fn is_from(message: Message, node: NodeId) -> Bool {
+  match message {
+    :report(report) => report.node == node
+    :request(chunk) => chunk.transfer.target == node
+    :reply(chunk) => chunk.transfer.source == node
+    :orders(_, _) => false
+  }
 }
 
 // A node that's down hears nothing, so only its own failures can change it.

@@ -4,31 +4,27 @@ import ./cluster { Cluster, Step }
 import ./failure_audit { check_failures, is_up, sent_between }
 import ./messages { Transfer }
 import ./placement { BlockId, NodeId }
+import ./trim_audit { TrimAudit }
 
 pub type Audit {
-  wiped_at: Map<(BlockId, NodeId), Int> = Map(),
+  trims: TrimAudit,
   chunks_arrived: Map<(BlockId, NodeId), Set<Int>> = Map(),
   pub readonly repairs: Int = 0,
   pub readonly deletions: Int = 0,
 }
 
-pub fn Audit.new() -> Audit { Audit {} }
+pub fn Audit.new() -> Audit { Audit { trims: TrimAudit.new() } }
 
 pub fn Audit.step(edit self, edit cluster: Cluster) {
   before = cluster
   step = cluster.step()
   check_failures(before, cluster, step)
+  @trims.check(before, cluster, step)
   check_requests(before, cluster)
   @note_chunks(before, cluster, step)
   for event in step.events {
     match event {
-      :incident(:wipe, node) => for block in before.machines[node].node.blocks {
-        @wiped_at[(block, node)] = step.at
-      }
-      :deleted(block, node) => {
-        expect not known_holders(cluster, block).has(node)
-        @check_deletion(cluster, block)
-      }
+      :deleted(_, _) => @deletions += 1
       :stored(block, node) => @check_new_copy(cluster, block, node)
       else => {}
     }
@@ -42,7 +38,7 @@ pub fn Audit.step(edit self, edit cluster: Cluster) {
   if step.at % cluster.scenario.report_every == 0 { check_priority(cluster, step) }
 }
 
-fn nodes_where(cluster: Cluster, is_wanted: fn(NodeId) -> Bool) -> List<NodeId> {
+pub fn nodes_where(cluster: Cluster, is_wanted: fn(NodeId) -> Bool) -> List<NodeId> {
   List.filled_by(cluster.machines.size, id => NodeId(id)).filter(is_wanted)
 }
 
@@ -50,21 +46,9 @@ fn racks_of(cluster: Cluster, nodes: [NodeId]) -> Int {
   Set.of(nodes.map(node => cluster.scenario.layout.nodes[node].rack)).size
 }
 
-fn is_enough(cluster: Cluster, block: BlockId, nodes: [NodeId]) -> Bool {
+pub fn is_enough(cluster: Cluster, block: BlockId, nodes: [NodeId]) -> Bool {
   need = cluster.scenario.layout.blocks[block].need
   nodes.size >= need.copies and racks_of(cluster, nodes) >= need.racks
-}
-
-// Enough copies are really on disks, apart from those wiped too lately for the news to have spread.
-fn Audit.check_deletion(edit self, cluster: Cluster, block: BlockId) {
-  @deletions += 1
-  news_takes = cluster.scenario.missing_after + 2 * cluster.scenario.network.max_delay
-  left = nodes_where(cluster, node => {
-    cluster.machines[node].node.blocks.has(block)
-      or (@wiped_at.get((block, node)) is some(at) and cluster.now - at <= news_takes)
-  })
-
-  expect is_enough(cluster, block, left)
 }
 
 // Reads from the network which chunks have reached each node since it last lost power or data.
@@ -99,7 +83,7 @@ fn check_requests(before: Cluster, after: Cluster) {
   }
 }
 
-fn known_holders(cluster: Cluster, block: BlockId) -> List<NodeId> {
+pub fn known_holders(cluster: Cluster, block: BlockId) -> List<NodeId> {
   nodes_where(cluster, node => {
     peer = cluster.coordinator.peers[node]
     peer.standing == :present and peer.blocks.has(block) and not peer.deleting.has(block)

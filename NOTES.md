@@ -31,6 +31,7 @@
   has reported or gone missing.
 - A transfer that's under way isn't interrupted for a more urgent one. It's canceled if either end
   goes missing, its source loses the block, its target retires or the block no longer needs it.
+  The target keeps the chunks that arrived, and goes on from them if it's told to fetch that block again.
 - Among blocks with equally few known copies, the one with the fewest transfers under way goes first,
   then the one in the fewest racks, and then the first in the scenario.
 - A copy is read from the least busy holder. It's written to a new rack if one has a free node, and

@@ -62,6 +62,20 @@ test "a copy whose only source dies is never finished" {
   expect cluster.holders().is_empty() and cluster.coordinator.transfers.is_empty()
 }
 
+// Reports are so uneven that each transfer is soon canceled, as one of its ends seems missing.
+test "a long copy is finished though healthy nodes keep being taken for missing" {
+  var cluster = Cluster.new(Scenario {
+    ..one_block([(0, :wipe, 0)], size: 200),
+    missing_after: 6,
+    network: Conditions { max_delay: each(8, 14) },
+    seed: each(1..=3),
+  })
+
+  events = cluster.run_until(3000)
+  expect events.any(event => event is :decided(:canceled(_)))
+  expect cluster.holders().any(node => cluster.scenario.layout.nodes[node].rack != 1)
+}
+
 // Node 0 is partway through fetching the block from node 2, and tick 40 is next.
 fn while_copying(later: [(Tick, Action, NodeId)]) -> Cluster {
   var cluster = Cluster.new(one_block([(10, :wipe, 0)] + later, size: 50))
@@ -149,8 +163,8 @@ test "every rule holds through a storm, and the cluster settles after it" (seed:
   _ = weather(seed)
 }
 
-// In this storm, a transfer is canceled and started again while its chunks are on their way.
-test "chunks that were asked for before a transfer restarted can finish it" { _ = weather(319) }
+// The audit once took a finished copy for an unfinished one in this storm.
+test "every rule holds when chunks are on their way as a transfer restarts" { _ = weather(319) }
 
 test "storms give the coordinator plenty to repair and to trim" {
   audits = List.filled_by(20, seed => weather(seed))

@@ -43,10 +43,13 @@ pub fn Node.obey(edit self, orders: Orders) -> List<BlockId> {
     }
   }
 
+  // A canceled transfer's chunks are kept. Otherwise a long copy would never finish on a network
+  // so uneven that healthy nodes are often taken for missing.
+  claim identical(@downloads, old @downloads)
+
   if orders.round <= @obeyed { return [] }
   @obeyed = orders.round
   @transfers = orders.transfers
-  @downloads.retain((block, _) => orders.transfers.any(transfer => transfer.block == block))
 
   var deleted = List<BlockId>()
   for block in orders.deletions {

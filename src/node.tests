@@ -32,12 +32,22 @@ test "progress is kept while the orders still list the transfer" {
   expect target.receive(chunk(0))
 }
 
-type Interruption = canceled | power_cut | wiped
+test "a canceled copy stops, and goes on from where it was if it's ordered again" {
+  var target = halfway()
+  _ = target.obey(Orders { round: 2, transfers: [], deletions: [] })
+  expect not target.receive(chunk(0)) and target.requests().is_empty()
+  expect target.report().blocks.is_empty()
+
+  _ = target.obey(to_copy(3))
+  expect target.requests() == [chunk(0)]
+  expect target.receive(chunk(0))
+}
+
+type Interruption = power_cut | wiped
 
 test "an interrupted copy starts again" {
   var target = halfway()
   match each(Interruption.all) {
-    :canceled => _ = target.obey(Orders { round: 2, transfers: [], deletions: [] })
     :power_cut => target.lose_power()
     :wiped => target.wipe()
   }

@@ -6,7 +6,7 @@ import ./peer { Peer }
 import ./placement { BlockId, NodeId, Positive, meets }
 import ./repair { Plan, can_start, is_most_urgent }
 import ./survey { reported_copies, survey }
-import ./trim { Deletion, Trimmer, confirmed_elsewhere }
+import ./trim { Deletion, Trimmer, confirmed_elsewhere, has_surplus }
 
 pub type Decision =
   | started(transfer: Transfer, known_copies: Size)
@@ -22,6 +22,10 @@ pub type Coordinator {
   pub readonly transfers: List<Transfer> = [],
   pub readonly trimmer: Trimmer,
 }
+  // Rounds are counted, and surpluses are noticed, only by `run_round`.
+  claim every method except [run_round] {
+    @round == old @round and identical(@trimmer, old @trimmer)
+  }
 
 pub fn Coordinator.new(take layout: Layout, missing_after: Positive) -> Coordinator {
   peers = layout.nodes.map(_ => Peer.new())
@@ -60,6 +64,7 @@ spec fn can_lose(before: Coordinator, block: BlockId, node: NodeId) -> Bool {
 
 pub fn Coordinator.run_round(edit self) -> Outcome {
   claim result.orders.size == @peers.size
+  claim @round == old @round + 1 and every orders in result.orders { orders.round == @round }
 
   // Each new repair is the most urgent that could start, and none that could start is left out.
   spec known = survey(old @layout, old @peers)
@@ -85,6 +90,18 @@ pub fn Coordinator.run_round(edit self) -> Outcome {
     every block in orders.deletions {
       can_lose(old self, block, node) and @peers[node].deleting.get(block) == orders.round
     }
+  }
+
+  // A new notice bears this round's number, which no earlier orders had. It lasts only while the
+  // block has a surplus, and a deletion uses it up.
+  claim every block, since in @trimmer.noticed_in {
+    since == ((old @trimmer).noticed_in.get(block) else @round)
+      and block < known.blocks.size
+      and has_surplus(known.blocks[block])
+  }
+
+  claim every orders in result.orders {
+    every block in orders.deletions { not @trimmer.noticed_in.has(block) }
   }
 
   // No two nodes are told to delete the same block, each relying on the other's copy.

@@ -25,10 +25,17 @@ fn can_spare(block: Block, node: NodeId, since: Round) -> Bool {
   block.need.is_met_by(others.map(held => held.site))
 }
 
+pub spec fn has_surplus(block: Block) -> Bool {
+  any held in block.copies {
+    meets(confirmed_elsewhere(block.copies, held.site.node, 0), block.need)
+  }
+}
+
 // Picks a copy that the block could do without, if all of its known copies turn out to be there. It
 // prefers a retiring node, then the block's most crowded rack, and then the fullest node.
 fn surplus_copy(known: Picture, block: Block) -> NodeId? {
   claim if result is some(node) { block.is_on(node) }
+  claim (result is not none) == has_surplus(block)
 
   if block.copies.size <= block.need.copies { return none }
   spare = block.copies.filter(held => can_spare(block, held.site.node, since: 0))
@@ -58,8 +65,25 @@ pub fn Trimmer.decide(edit self, known: Picture, round: Round) -> List<Deletion>
     every b in result { a.block != b.block or a.node == b.node }
   }
 
-  claim every block, since in @noticed_in {
-    since == round or (old @noticed_in).get(block) == since
+  // A notice dates from the round that first saw the surplus, and ends with it or with a deletion.
+  claim every block, since in @noticed_in { since == ((old @noticed_in).get(block) else round) }
+  claim every block, _ in @noticed_in {
+    block < known.blocks.size and has_surplus(known.blocks[block])
+  }
+
+  claim every deletion in result { not @noticed_in.has(deletion.block) }
+
+  // No surplus is overlooked, and none is left waiting once all of the copies are confirmed.
+  claim every id, block in known.blocks {
+    if has_surplus(block) {
+      @noticed_in.has(id) or any deletion in result { deletion.block == id }
+    }
+  }
+
+  claim every id, block in known.blocks {
+    if @noticed_in.has(id) and (old @noticed_in).get(id) is some(since) {
+      any held in block.copies { held.as_of < since }
+    }
   }
 
   var deletions = List<Deletion>(), waiting = Map<BlockId, Round>()

@@ -2,6 +2,7 @@
 // each other only from messages. The one exception is `retire`, which the operator tells the
 // coordinator directly.
 import ./coordinator { Coordinator, Decision }
+import ./failure_rules { are_senders_up, has_effect, respects_failures }
 import ./layout { Tick }
 import ./network { Message, Network }
 import ./node { Node }
@@ -31,6 +32,16 @@ pub type Cluster {
   pub readonly network: Network,
   incidents_done: Size = 0,
 }
+  claim every id, machine in @machines { machine.node.id == id }
+
+  // No unfinished copy outlasts a power cut.
+  claim every machine in @machines { machine.is_powered or machine.node.downloads.is_empty() }
+
+  // Only an incident can take a node down, bring it back or change it while it's down.
+  claim every method except [step, apply] { respects_failures(old @machines, @machines) }
+
+  // A node that's down sends nothing.
+  claim every method except [step] { are_senders_up(old @machines, old @network, @network) }
 
 pub fn Cluster.new(take scenario: Scenario) -> Cluster {
   var held = List.filled(scenario.layout.nodes.size, List<BlockId>())
@@ -55,14 +66,21 @@ pub fn Cluster.step(edit self) -> Step {
     @incidents_done += 1
   }
 
-  while @network.receive(@now) is some(message) { @deliver(message, edit step) }
-  @run_nodes()
-  @run_coordinator(edit step)
+  @exchange_messages(edit step)
   @now += 1
   step
 }
 
 fn Cluster.apply(edit self, incident: Incident, edit step: Step) {
+  claim @machines.size == old @machines.size
+  claim every id, was in old @machines {
+    if id == incident.node {
+      has_effect(incident.action, was, @machines[id])
+    } else {
+      identical(@machines[id], was)
+    }
+  }
+
   edit machine = @machines[incident.node]
   step.events.push(:incident(incident.action, incident.node))
   step.touched.add_all(machine.node.blocks)
@@ -77,6 +95,12 @@ fn Cluster.apply(edit self, incident: Incident, edit step: Step) {
     :wipe => machine.node.wipe()
     :retire => @coordinator.retire(incident.node)
   }
+}
+
+fn Cluster.exchange_messages(edit self, edit step: Step) {
+  while @network.receive(@now) is some(message) { @deliver(message, edit step) }
+  @run_nodes()
+  @run_coordinator(edit step)
 }
 
 // A message is lost if its node can't be reached when it arrives.
@@ -112,8 +136,15 @@ fn Cluster.deliver(edit self, take message: Message, edit step: Step) {
 fn Cluster.run_nodes(edit self) {
   interval = @scenario.report_every
   for edit machine in @machines {
+    invariant are_senders_up(old @machines, old @network, @network)
+
     if not machine.is_reachable() { continue }
-    for request in machine.node.requests() { @network.send(@now, :request(request)) }
+    for request in machine.node.requests() {
+      invariant are_senders_up(old @machines, old @network, @network)
+
+      @network.send(@now, :request(request))
+    }
+
     if @now % interval == machine.node.id % interval {
       @network.send(@now, :report(machine.node.report()))
     }

@@ -27,11 +27,20 @@ pub type Network {
   launched: Size = 0,
 }
 
+pub spec fn Network.carries(self, message: Message) -> Bool {
+  any sent in @in_flight.items() { identical(sent.message, message) }
+}
+
 pub fn Network.new(conditions: Conditions, seed: Int) -> Network {
   Network { conditions, rng: random.new(seed), in_flight: Heap<InFlight>() }
 }
 
 pub fn Network.send(edit self, now: Tick, take message: Message) {
+  // The network never alters a message or makes one up.
+  claim every sent in @in_flight.items() {
+    identical(sent.message, old message) or (old self).carries(sent.message)
+  }
+
   if @rng.below(100) < @conditions.loss_percent { return }
   if @rng.below(100) < @conditions.duplicate_percent { @launch(now, message) }
   @launch(now, message)
@@ -46,6 +55,9 @@ fn Network.launch(edit self, now: Tick, take message: Message) {
 
 // Returns the next message that has arrived by now.
 pub fn Network.receive(edit self, now: Tick) -> Message? {
+  claim if result is some(message) { (old self).carries(message) }
+  claim every sent in @in_flight.items() { (old self).carries(sent.message) }
+
   if (try @in_flight.peek()).due > now { return none }
   arrived = try @in_flight.pop(arrives_before)
   take arrived.message

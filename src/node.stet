@@ -66,7 +66,9 @@ fn Node.is_fetching(self, transfer: Transfer) -> Bool {
 // Called once a tick. Asks for one chunk of each copy that this node is fetching.
 pub fn Node.requests(edit self) -> List<Chunk> {
   claim identical(@blocks, old @blocks)
-  claim every request in result { @transfers.has(request.transfer) }
+  claim every request in result {
+    @transfers.has(request.transfer) and request.transfer.target == @id
+  }
 
   var requests = List<Chunk>()
   for transfer in @transfers {
@@ -108,7 +110,7 @@ pub fn Node.receive(edit self, chunk: Chunk) -> Bool {
 }
 
 pub fn Node.lose_power(edit self) {
-  claim identical(@blocks, old @blocks)
+  claim identical(@blocks, old @blocks) and @transfers.is_empty() and @downloads.is_empty()
   claim @obeyed == old @obeyed and @reports_written == old @reports_written
 
   @transfers.clear()

@@ -1,0 +1,45 @@
+// What a failure does to a node, in the terms that the cluster's claims use.
+import ./cluster { Machine }
+import ./network { Network }
+import ./scenario { Action }
+
+// The table of actions in README.md.
+pub spec fn has_effect(action: Action, was: Machine, now: Machine) -> Bool {
+  match action {
+    :power_off => {
+      identical(now, Machine { ..was, node: now.node, is_powered: false })
+        and identical(now.node.blocks, was.node.blocks)
+        and now.node.downloads.is_empty()
+    }
+    :power_on => identical(now, Machine { ..was, is_powered: true })
+    :disconnect => identical(now, Machine { ..was, is_connected: false })
+    :reconnect => identical(now, Machine { ..was, is_connected: true })
+    :wipe => {
+      identical(now, Machine { ..was, node: now.node })
+        and now.node.blocks.is_empty()
+        and now.node.downloads.is_empty()
+    }
+    :retire => identical(now, was)
+  }
+}
+
+spec fn is_up(machines: [Machine], id: Int) -> Bool {
+  0 <= id < machines.size and machines[id].is_powered and machines[id].is_connected
+}
+
+pub spec fn respects_failures(before: [Machine], after: [Machine]) -> Bool {
+  after.size == before.size and every id, was in before {
+    if is_up(before, id) { is_up(after, id) } else { identical(after[id], was) }
+  }
+}
+
+pub spec fn are_senders_up(machines: [Machine], before: Network, after: Network) -> Bool {
+  every sent in after.in_flight.items() {
+    before.carries(sent.message) or match sent.message {
+      :report(report) => is_up(machines, report.node)
+      :orders(_, _) => true  // The coordinator never fails.
+      :request(chunk) => is_up(machines, chunk.transfer.target)
+      :reply(chunk) => is_up(machines, chunk.transfer.source)
+    }
+  }
+}

@@ -8,6 +8,7 @@ import ./network { Message, Network }
 import ./node { Node }
 import ./placement { BlockId, NodeId }
 import ./scenario { Action, Incident, Scenario }
+import ./transfer_rules { message_fits, node_fits }
 
 pub data Machine { node: Node, is_powered: Bool = true, is_connected: Bool = true }
 
@@ -33,6 +34,11 @@ pub type Cluster {
   incidents_done: Size = 0,
 }
   claim every id, machine in @machines { machine.node.id == id }
+
+  // No node takes part in more transfers than its limit, or waits for less than a whole block.
+  claim identical(@coordinator.layout, @scenario.layout)
+  claim every machine in @machines { node_fits(@scenario.layout, machine.node) }
+  claim every sent in @network.in_flight.items() { message_fits(@scenario.layout, sent.message) }
 
   // No unfinished copy outlasts a power cut.
   claim every machine in @machines { machine.is_powered or machine.node.downloads.is_empty() }
@@ -105,6 +111,8 @@ fn Cluster.exchange_messages(edit self, edit step: Step) {
 
 // A message is lost if its node can't be reached when it arrives.
 fn Cluster.deliver(edit self, take message: Message, edit step: Step) {
+  proved require message_fits(@scenario.layout, message)
+
   match take message {
     :report(report) => {
       node = report.node

@@ -4,8 +4,9 @@ import ./layout { Layout, Tick }
 import ./messages { Orders, Report, Round, Transfer }
 import ./peer { Peer }
 import ./placement { BlockId, NodeId, Positive, meets }
-import ./repair { Plan, can_start, is_most_urgent }
+import ./repair { Plan, can_start, is_most_urgent, is_whole }
 import ./survey { reported_copies, survey }
+import ./transfer_rules { is_full_size }
 import ./trim { Deletion, Trimmer, confirmed_elsewhere, has_surplus }
 
 pub type Decision =
@@ -22,6 +23,9 @@ pub type Coordinator {
   pub readonly transfers: List<Transfer> = [],
   pub readonly trimmer: Trimmer,
 }
+  claim every transfer in @transfers { is_full_size(@layout, transfer.block, transfer.chunks) }
+  claim every method { identical(@layout, old @layout) }
+
   // Rounds are counted, and surpluses are noticed, only by `run_round`.
   claim every method except [run_round] {
     @round == old @round and identical(@trimmer, old @trimmer)
@@ -149,6 +153,7 @@ fn expect_deletions(edit peers: [Peer], deletions: [Deletion], round: Round) {
 // A transfer that's under way and still useful is never interrupted for a more urgent one.
 fn schedule(edit plan: Plan, under_way: [Transfer], edit decisions: List<Decision>) {
   proved require plan.transfers.is_empty()
+  proved require every transfer in under_way { is_whole(plan.known, transfer) }
   claim plan.known == (old plan).known
   claim every repair: Transfer { not can_start(plan.known, plan.transfers, repair) }
   claim every at, transfer in plan.transfers {

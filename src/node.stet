@@ -16,6 +16,18 @@ pub type Node {
   pub readonly transfers: List<Transfer> = [],
   pub readonly downloads: Map<BlockId, Download> = Map(),
 }
+  // A node gains a chunk or a copy only by receiving a chunk.
+  claim every method except [receive] {
+    every block: BlockId {
+      ((old @blocks).has(block) or not @blocks.has(block)) and every index: Size {
+        (old self).has_chunk(block, index) or not @has_chunk(block, index)
+      }
+    }
+  }
+
+pub spec fn Node.has_chunk(self, block: BlockId, index: Size) -> Bool {
+  @downloads.get(block) is some(download) and download.received.has(index)
+}
 
 pub fn Node.new(id: NodeId, blocks: [BlockId]) -> Node { Node { id, blocks: Set.of(blocks) } }
 
@@ -82,6 +94,10 @@ pub fn Node.requests(edit self) -> List<Chunk> {
 
 // A node sends only from a finished copy, and only for a transfer in its own orders.
 pub fn Node.will_send(self, request: Chunk) -> Bool {
+  claim if result {
+    @transfers.has(request.transfer) and @blocks.has(request.transfer.block)
+  }
+
   transfer = request.transfer
   transfer.source == @id and @transfers.has(transfer) and @blocks.has(transfer.block)
 }
@@ -91,6 +107,17 @@ pub fn Node.receive(edit self, chunk: Chunk) -> Bool {
   claim every block: BlockId {
     @blocks.has(block) == ((old @blocks).has(block) or (result and block == chunk.transfer.block))
   }
+
+  claim every block: BlockId {
+    every index: Size {
+      if @has_chunk(block, index) {
+        (old self).has_chunk(block, index)
+          or (block == chunk.transfer.block and index == chunk.index)
+      }
+    }
+  }
+
+  claim (old @transfers).has(chunk.transfer) or identical(self, old self)
 
   // An unfinished copy never joins the inventory.
   claim if result {

@@ -51,6 +51,10 @@ pub spec fn can_start(known: Picture, running: [Transfer], repair: Transfer) -> 
     and is_target(known, running, repair.block, repair.target)
 }
 
+pub spec fn is_whole(known: Picture, transfer: Transfer) -> Bool {
+  transfer.block < known.blocks.size and transfer.chunks == known.blocks[transfer.block].chunks
+}
+
 pub type Plan {
   pub readonly known: Picture,
   pub readonly transfers: List<Transfer>,
@@ -58,6 +62,7 @@ pub type Plan {
 }
   claim @busy.size == @known.hosts.size
   claim every node, count in @busy { count == load(@transfers, node) }
+  claim every transfer in @transfers { is_whole(@known, transfer) }
 
   // No node takes part in more transfers than its limit.
   claim every node, host in @known.hosts { load(@transfers, node) <= host.transfer_limit }
@@ -103,7 +108,7 @@ fn Plan.would_help(self, block: BlockId, expected: [Site], node: NodeId) -> Bool
 }
 
 fn Plan.add(edit self, transfer: Transfer) {
-  proved require can_start(@known, @transfers, transfer)
+  proved require can_start(@known, @transfers, transfer) and is_whole(@known, transfer)
   claim @known == old @known and @transfers == old @transfers + [transfer]
 
   @transfers.push(transfer)
@@ -114,6 +119,7 @@ fn Plan.add(edit self, transfer: Transfer) {
 // Keeps a transfer from the last round if it could start now. So it's dropped once it has finished,
 // an end has gone missing, its source has lost the block, or the block no longer needs it.
 pub fn Plan.carry_over(edit self, transfer: Transfer) -> Bool {
+  proved require is_whole(@known, transfer)
   claim result == can_start(@known, old @transfers, transfer)
   claim @known == old @known
   claim @transfers == if result { old @transfers + [transfer] } else { old @transfers }
@@ -128,7 +134,7 @@ pub fn Plan.carry_over(edit self, transfer: Transfer) -> Bool {
 // Reads from the least busy holder. Writes to a new rack if it can, and then to the emptiest node.
 fn Plan.best_repair(self, block: BlockId) -> Transfer? {
   claim if result is some(repair) {
-    repair.block == block and can_start(@known, @transfers, repair)
+    repair.block == block and can_start(@known, @transfers, repair) and is_whole(@known, repair)
   } else {
     every repair: Transfer {
       repair.block != block or not can_start(@known, @transfers, repair)

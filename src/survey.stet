@@ -34,6 +34,7 @@ pub fn survey(layout: Layout, peers: [Peer]) -> Picture {
   claim result.blocks.size == layout.blocks.size and result.hosts.size == layout.nodes.size
   claim every id, block in result.blocks {
     block.need == layout.blocks[id].need
+      and block.chunks == layout.blocks[id].chunks
       and block.copies == reported_copies(layout, peers, id, peers.size)
   }
 
@@ -49,6 +50,7 @@ pub fn survey(layout: Layout, peers: [Peer]) -> Picture {
   for node, peer in peers {
     invariant every id, block in blocks {
       block.need == layout.blocks[id].need
+        and block.chunks == layout.blocks[id].chunks
         and block.copies == reported_copies(layout, peers, id, node)
     }
 
@@ -75,6 +77,7 @@ fn add_copies(edit blocks: [Block], peer: Peer, held: KnownCopy) {
   claim every id, block in blocks {
     before = (old blocks)[id]
     block.need == before.need
+      and block.chunks == before.chunks
       and block.copies
         == if peer.has_known_copy(id) { before.copies + [held] } else { before.copies }
   }
@@ -84,6 +87,7 @@ fn add_copies(edit blocks: [Block], peer: Peer, held: KnownCopy) {
       before = (old blocks)[id]
       is_added = peer.has_known_copy(id) and not _rest.has(id)
       block.need == before.need
+        and block.chunks == before.chunks
         and block.copies == if is_added { before.copies + [held] } else { before.copies }
     }
 

@@ -2,13 +2,14 @@
 // each other only from messages. The one exception is `retire`, which the operator tells the
 // coordinator directly.
 import ./coordinator { Coordinator, Decision }
-import ./failure_rules { are_senders_up, has_effect, respects_failures }
+import ./failure_rules { are_senders_up, has_effect, is_up, respects_failures }
 import ./layout { Tick }
 import ./network { Message, Network }
 import ./node { Node }
 import ./placement { BlockId, NodeId }
 import ./scenario { Action, Incident, Scenario }
 import ./transfer_rules { message_fits, node_fits }
+import ./trim_rules { is_unheard_of, round_named }
 
 pub data Machine { node: Node, is_powered: Bool = true, is_connected: Bool = true }
 
@@ -34,6 +35,8 @@ pub type Cluster {
   incidents_done: Size = 0,
 }
   claim every id, machine in @machines { machine.node.id == id }
+
+  claim is_unheard_of(@coordinator.round + 1, @machines, @coordinator.peers, @network)
 
   // No node takes part in more transfers than its limit, or waits for less than a whole block.
   claim identical(@coordinator.layout, @scenario.layout)
@@ -112,6 +115,7 @@ fn Cluster.exchange_messages(edit self, edit step: Step) {
 // A message is lost if its node can't be reached when it arrives.
 fn Cluster.deliver(edit self, take message: Message, edit step: Step) {
   proved require message_fits(@scenario.layout, message)
+  proved require round_named(message) <= @coordinator.round
 
   match take message {
     :report(report) => {
@@ -143,23 +147,36 @@ fn Cluster.deliver(edit self, take message: Message, edit step: Step) {
 // The nodes take turns to report, so the coordinator never sees them all as of one moment.
 fn Cluster.run_nodes(edit self) {
   interval = @scenario.report_every
-  for edit machine in @machines {
-    invariant are_senders_up(old @machines, old @network, @network)
-
-    if not machine.is_reachable() { continue }
-    for request in machine.node.requests() {
-      invariant are_senders_up(old @machines, old @network, @network)
-
-      @network.send(@now, :request(request))
-    }
-
-    if @now % interval == machine.node.id % interval {
-      @network.send(@now, :report(machine.node.report()))
-    }
+  for node in 0..@machines.size {
+    if not @machines[node].is_reachable() { continue }
+    @send_requests(node)
+    if @now % interval == node % interval { @send_report(node) }
   }
 }
 
+fn Cluster.send_requests(edit self, node: NodeId) {
+  proved require is_up(@machines, node)
+
+  for request in @machines[node].node.requests() {
+    invariant are_senders_up(old @machines, old @network, @network)
+
+    @network.send(@now, :request(request))
+  }
+}
+
+fn Cluster.send_report(edit self, node: NodeId) {
+  proved require is_up(@machines, node)
+
+  @network.send(@now, :report(@machines[node].node.report()))
+}
+
 fn Cluster.run_coordinator(edit self, edit step: Step) {
+  // No report that was written before a surplus was noticed can confirm a copy.
+  claim every block, since in @coordinator.trimmer.noticed_in {
+    (old @coordinator).trimmer.noticed_in.get(block) == since
+      or is_unheard_of(since, old @machines, (old @coordinator).peers, old @network)
+  }
+
   for node in @coordinator.check_silence(@now) { step.events.push(:declared_missing(node)) }
   if @now % @scenario.report_every != 0 { return }
 

@@ -23,7 +23,7 @@ pub spec fn has_effect(action: Action, was: Machine, now: Machine) -> Bool {
   }
 }
 
-spec fn is_up(machines: [Machine], id: Int) -> Bool {
+pub spec fn is_up(machines: [Machine], id: Int) -> Bool {
   0 <= id < machines.size and machines[id].is_powered and machines[id].is_connected
 }
 

@@ -34,7 +34,7 @@ pub fn Node.new(id: NodeId, blocks: [BlockId]) -> Node { Node { id, blocks: Set.
 pub fn Node.report(edit self) -> Report {
   claim result.node == @id and result.blocks == @blocks and result.obeyed == @obeyed
   claim result.sequence == @reports_written == old @reports_written + 1
-  claim identical(@blocks, old @blocks)
+  claim identical(self, Node { ..old self, reports_written: @reports_written })
 
   @reports_written += 1
   Report { node: @id, sequence: @reports_written, obeyed: @obeyed, blocks: @blocks }
@@ -77,7 +77,7 @@ fn Node.is_fetching(self, transfer: Transfer) -> Bool {
 
 // Called once a tick. Asks for one chunk of each copy that this node is fetching.
 pub fn Node.requests(edit self) -> List<Chunk> {
-  claim identical(@blocks, old @blocks)
+  claim identical(self, Node { ..old self, downloads: @downloads })
   claim every request in result {
     @transfers.has(request.transfer) and request.transfer.target == @id
   }

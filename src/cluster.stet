@@ -1,7 +1,7 @@
 // Runs the nodes and the coordinator on the simulated network, one tick at a time. They learn about
 // each other only from messages. The one exception is `retire`, which the operator tells the
 // coordinator directly.
-import ./coordinator { Coordinator, Decision }
+import ./coordinator { Coordinator, Decision, can_lose }
 import ./failure_rules { are_senders_up, has_effect, is_up, respects_failures }
 import ./layout { Tick }
 import ./network { Message, Network }
@@ -9,7 +9,9 @@ import ./node { Node }
 import ./placement { BlockId, NodeId }
 import ./scenario { Action, Incident, Scenario }
 import ./transfer_rules { message_fits, node_fits }
-import ./trim_rules { is_unheard_of, round_named }
+import ./trim_rules {
+  is_harmless, is_in_sequence, is_unheard_of, known_copies_are_real, round_named,
+}
 
 pub data Machine { node: Node, is_powered: Bool = true, is_connected: Bool = true }
 
@@ -36,7 +38,13 @@ pub type Cluster {
 }
   claim every id, machine in @machines { machine.node.id == id }
 
+  // The coordinator never counts a copy that a trim has deleted, or that a late order still could.
+  claim known_copies_are_real(@machines, @coordinator.peers)
   claim is_unheard_of(@coordinator.round + 1, @machines, @coordinator.peers, @network)
+  claim every sent in @network.in_flight.items() { is_in_sequence(@network, sent.message) }
+  claim every sent in @network.in_flight.items() {
+    is_harmless(@machines, @coordinator.peers, sent.message)
+  }
 
   // No node takes part in more transfers than its limit, or waits for less than a whole block.
   claim identical(@coordinator.layout, @scenario.layout)
@@ -53,6 +61,8 @@ pub type Cluster {
   claim every method except [step] { are_senders_up(old @machines, old @network, @network) }
 
 pub fn Cluster.new(take scenario: Scenario) -> Cluster {
+  claim every machine in result.machines { machine.node.wiped_after == 0 }
+
   var held = List.filled(scenario.layout.nodes.size, List<BlockId>())
   for block, nodes in scenario.placed_on {
     for node in nodes { held[node].push(block) }
@@ -115,7 +125,8 @@ fn Cluster.exchange_messages(edit self, edit step: Step) {
 // A message is lost if its node can't be reached when it arrives.
 fn Cluster.deliver(edit self, take message: Message, edit step: Step) {
   proved require message_fits(@scenario.layout, message)
-  proved require round_named(message) <= @coordinator.round
+  proved require round_named(message) <= @coordinator.round and is_in_sequence(@network, message)
+  proved require is_harmless(@machines, @coordinator.peers, message)
 
   match take message {
     :report(report) => {
@@ -171,14 +182,23 @@ fn Cluster.send_report(edit self, node: NodeId) {
 }
 
 fn Cluster.run_coordinator(edit self, edit step: Step) {
+  for node in @coordinator.check_silence(@now) { step.events.push(:declared_missing(node)) }
+  if @now % @scenario.report_every == 0 { @send_orders(edit step) }
+}
+
+fn Cluster.send_orders(edit self, edit step: Step) {
   // No report that was written before a surplus was noticed can confirm a copy.
   claim every block, since in @coordinator.trimmer.noticed_in {
     (old @coordinator).trimmer.noticed_in.get(block) == since
       or is_unheard_of(since, old @machines, (old @coordinator).peers, old @network)
   }
 
-  for node in @coordinator.check_silence(@now) { step.events.push(:declared_missing(node)) }
-  if @now % @scenario.report_every != 0 { return }
+  // Each deletion that's sent leaves enough confirmed copies and racks.
+  claim every sent in @network.in_flight.items() {
+    if sent.message is :orders(node, orders) and not (old @network).carries(sent.message) {
+      every block in orders.deletions { can_lose(old @coordinator, block, node) }
+    }
+  }
 
   outcome = @coordinator.run_round()
   for decision in outcome.decisions { step.events.push(:decided(decision)) }

@@ -59,16 +59,30 @@ pub fn Coordinator.retire(edit self, node: NodeId) { @peers[node].retire() }
 // `orders` has an item for each node.
 pub data Outcome { orders: List<Orders>, decisions: List<Decision> }
 
-spec fn can_lose(before: Coordinator, block: BlockId, node: NodeId) -> Bool {
+pub spec fn can_lose(before: Coordinator, block: BlockId, node: NodeId) -> Bool {
   if block >= before.layout.blocks.size { return false }
   noticed = before.trimmer.noticed_in.get(block) else return false
   copies = reported_copies(before.layout, before.peers, block, before.peers.size)
   meets(confirmed_elsewhere(copies, node, noticed), before.layout.blocks[block].need)
 }
 
+// No report is forgotten, and no deletion that's outstanding.
+spec fn only_adds_deletions(before: [Peer], after: [Peer], round: Round) -> Bool {
+  after.size == before.size and every node, was in before {
+    now = after[node]
+    identical(now.blocks, was.blocks)
+      and now.sequence == was.sequence
+      and now.obeyed == was.obeyed
+      and every block: BlockId {
+        now.deleting.get(block) == was.deleting.get(block) or now.deleting.get(block) == round
+      }
+  }
+}
+
 pub fn Coordinator.run_round(edit self) -> Outcome {
   claim result.orders.size == @peers.size
   claim @round == old @round + 1 and every orders in result.orders { orders.round == @round }
+  claim only_adds_deletions(old @peers, @peers, @round)
 
   // Each new repair is the most urgent that could start, and none that could start is left out.
   spec known = survey(old @layout, old @peers)
@@ -137,11 +151,13 @@ pub fn Coordinator.run_round(edit self) -> Outcome {
 }
 
 fn expect_deletions(edit peers: [Peer], deletions: [Deletion], round: Round) {
+  claim only_adds_deletions(old peers, peers, round)
   claim every deletion in deletions {
     deletion.node < peers.size and peers[deletion.node].deleting.get(deletion.block) == round
   }
 
   for at, deletion in deletions {
+    invariant only_adds_deletions(old peers, peers, round)
     invariant every done in deletions[..at] {
       done.node < peers.size and peers[done.node].deleting.get(done.block) == round
     }

@@ -9,6 +9,7 @@ pub spec fn has_effect(action: Action, was: Machine, now: Machine) -> Bool {
     :power_off => {
       identical(now, Machine { ..was, node: now.node, is_powered: false })
         and identical(now.node.blocks, was.node.blocks)
+        and now.node.wiped_after == was.node.wiped_after
         and now.node.downloads.is_empty()
     }
     :power_on => identical(now, Machine { ..was, is_powered: true })
@@ -29,7 +30,11 @@ pub spec fn is_up(machines: [Machine], id: Int) -> Bool {
 
 pub spec fn respects_failures(before: [Machine], after: [Machine]) -> Bool {
   after.size == before.size and every id, was in before {
-    if is_up(before, id) { is_up(after, id) } else { identical(after[id], was) }
+    if is_up(before, id) {
+      is_up(after, id) and after[id].node.wiped_after == was.node.wiped_after
+    } else {
+      identical(after[id], was)
+    }
   }
 }
 

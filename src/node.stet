@@ -15,7 +15,13 @@ pub type Node {
   // These are in its memory.
   pub readonly transfers: List<Transfer> = [],
   pub readonly downloads: Map<BlockId, Download> = Map(),
+
+  // How many reports it had written when it was last wiped, or 0.
+  pub readonly wiped_after: ProofOnly<Size> = proof_only(0),
 }
+  claim @wiped_after <= @reports_written
+  claim every method except [wipe] { @wiped_after == old @wiped_after }
+
   // A node gains a chunk or a copy only by receiving a chunk.
   claim every method except [receive] {
     every block: BlockId {
@@ -148,7 +154,9 @@ pub fn Node.lose_power(edit self) {
 pub fn Node.wipe(edit self) {
   claim @blocks.is_empty() and @downloads.is_empty()
   claim @obeyed == old @obeyed and @reports_written == old @reports_written
+  claim @wiped_after == @reports_written
 
+  @wiped_after = proof_only(@reports_written)
   @blocks.clear()
   @downloads.clear()
 }

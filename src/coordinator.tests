@@ -67,6 +67,21 @@ test "a repair is canceled when the missing copy returns" {
   expect coordinator.run_round().decisions == [:canceled(transfer(0, 2))]
 }
 
+test "a repeat of an old report doesn't bring a missing node back" {
+  var coordinator = four_nodes()
+  report = Report { node: 0, sequence: 1, obeyed: 0, blocks: Set.of([0]) }
+  _ = coordinator.hear(report, 0)
+  expect coordinator.check_silence(10).has(0)
+  expect not coordinator.hear(report, 11) and coordinator.peers[0].standing == :missing
+}
+
+test "a retiring node's copy is known, and is replaced all the same" {
+  var coordinator = four_nodes()
+  coordinator.hear_from(0, holders: [0, 1], empty: [2, 3])
+  coordinator.retire(0)
+  expect coordinator.run_round().decisions == [:started(transfer(0, 2), 2)]
+}
+
 fn Coordinator.next_trims(edit self) -> List<NodeId> {
   orders = @run_round().orders
   List.filled_by(4, node => NodeId(node)).filter(node => orders[node].deletions == [0])

@@ -41,6 +41,23 @@ test "equally endangered blocks get one repair each before any gets two" {
   expect planned(known) == [(0, 0, 1), (1, 0, 2)]
 }
 
+test "a tie goes to fewer transfers under way, then to fewer racks, then to the earlier block" {
+  var known = in_racks([0, 0, 1, 2, 3], transfer_limit: 9)
+  add_block(edit known, [0, 1], 4, 1)
+  add_block(edit known, [0, 2], 3, 1)
+  add_block(edit known, [0, 2], 3, 1)
+  add_block(edit known, [0, 1], 3, 1)
+  expect planned(known, [(0, 0, 3)])[1..].map(each => each.0) == [3, 1, 2, 0]
+}
+
+test "a copy is read from the least busy holder, and written to the emptiest node" {
+  var known = in_racks([0, 1, 2, 3], transfer_limit: 2)
+  known.hosts[2].stored = 5
+  add_block(edit known, [0, 1], 3, 1)
+  add_block(edit known, [0, 1], 3, 1)
+  expect planned(known) == [(0, 0, 3), (1, 1, 3)]
+}
+
 test "a copy goes to a new rack if one is free, and otherwise to an old one" {
   var known = in_racks([0, 0, 1])
   add_block(edit known, [0], 2, 2)

@@ -35,6 +35,13 @@ test "names become numbers, defaults are filled in and events are put in order" 
   }
 }
 
+test "events in the same tick keep their order" {
+  (first, second) = each((Action.power_on, Action.power_off), (Action.power_off, Action.power_on))
+  events = sample.replace("power_off", second.name).replace("wipe", first.name)
+  expect parse(events.replace(`"at": 9`, `"at": 3`)).incidents.map(incident => incident.action)
+    == [first, second, second]
+}
+
 // Returns why the sample is refused after one edit.
 fn refusal(from: Str, to: Str) -> Text {
   _ = parse(sample.replace(from, to)) catch e { return e.message }

@@ -79,6 +79,14 @@ test "a column shows the worst of its ticks" with scenarios {
   })
 }
 
+test "a retiring node is summed up from its disk, and not from its last report" with scenarios {
+  events = `{"at": 0, "action": "retire", "node": "a1"}, {"at": 11, "action": "wipe", "node": "a1"}`
+  with_tool(() => {
+    stdout = run_command("", input: two_nodes(on_both, events)).stdout
+    expect stdout.lines().last() == "Retiring node a1 is empty."
+  })
+}
+
 test "bad input exits with 2" with scenarios {
   with_tool(() => {
     expect run_command("x")

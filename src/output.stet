@@ -54,6 +54,9 @@ fn mark(reading: Reading) -> Text {
   }
 }
 
+expect mark(Reading { condition: :endangered, copies: 9, racks: 1 }) == "9"
+expect mark(Reading { condition: :endangered, copies: 10, racks: 1 }) == "+"
+
 fn period_table(layout: Layout, periods: [Period]) -> Text {
   var rows: List<List<Text>> = [
     ["block", "from", "safe at", "ticks", "fewest copies", "fewest racks", "worst"],

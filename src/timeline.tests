@@ -1,5 +1,5 @@
 import ./samples { one_block }
-import ./scenario { Scenario }
+import ./scenario { Action, Scenario }
 import ./storms { storm }
 
 fn recorded(scenario: Scenario) -> Timeline {
@@ -25,6 +25,15 @@ test "a block that's out of reach isn't lost until its disks are wiped" {
   gone = recorded(one_block([(5, :wipe, 0), (6, :wipe, 2)]))
   worst = Reading { condition: :lost, copies: 0, racks: 0 }
   expect gone.periods() == [Period { block: 0, from: 5, safe_at: none, ticks: 195, worst }]
+}
+
+test "a run doesn't end safe with one block that's endangered, unreachable or lost" {
+  action = each(Action.power_off, Action.wipe)
+  var scenario = one_block([(199, action, 3), (199, action, each(3, 4))])
+  scenario.layout.blocks.push(scenario.layout.blocks[0])
+  scenario.placed_on.push([3, 4])
+  timeline = recorded(scenario)
+  expect timeline.at_end(0) == :safe and not timeline.ends_safe()
 }
 
 // Looks at every node, with no help from the list of blocks that a step touched.
@@ -64,4 +73,30 @@ test "the timeline matches a look at every node in every tick" (seed: Int) {
   }
 
   expect periods.sum(each => each.ticks) == unsafe_ticks
+}
+
+fn worst_of(readings: [Reading]) -> Reading? {
+  worst_first = [Condition.lost, :unreachable, :endangered, :safe]
+  Reading {
+    condition: try worst_first.first_where(worst => readings.any(each => each.condition == worst)),
+    copies: try readings.map(each => each.copies).min(),
+    racks: try readings.map(each => each.racks).min(),
+  }
+}
+
+type Width = Int where 1 <= it <= 40
+
+test "each period and each column shows exactly the worst of its ticks" (seed: Int, width: Width) {
+  timeline = recorded(storm(seed))
+  for block in 0..timeline.changes.size {
+    readings = List.filled_by(timeline.ticks, now => timeline.worst(block, now, now + 1))
+    for from in 0..timeline.ticks by width {
+      until = min(from + width, timeline.ticks)
+      expect worst_of(readings[from..until]) == timeline.worst(block, from, until)
+    }
+
+    for period in timeline.periods().filter(each => each.block == block) {
+      expect worst_of(readings[period.from..period.from + period.ticks]) == period.worst
+    }
+  }
 }

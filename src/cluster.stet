@@ -168,11 +168,7 @@ fn Cluster.run_nodes(edit self) {
 fn Cluster.send_requests(edit self, node: NodeId) {
   proved require is_up(@machines, node)
 
-  for request in @machines[node].node.requests() {
-    invariant are_senders_up(old @machines, old @network, @network)
-
-    @network.send(@now, :request(request))
-  }
+  for request in @machines[node].node.requests() { @network.send(@now, :request(request)) }
 }
 
 fn Cluster.send_report(edit self, node: NodeId) {

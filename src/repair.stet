@@ -231,10 +231,11 @@ pub fn Plan.fill(edit self) {
 
   var queue = Heap.of(@turns(), goes_before)
   loop {
-    // Each repair that's been added so far was the most urgent at its turn.
     invariant @known == old @known and (old @transfers).is_prefix_of(@transfers)
     invariant is_heap(queue.items(), goes_before) and are_accurate(@known, queue.items())
     invariant cover_all_repairs(@known, @transfers, queue.items())
+
+    // Each repair that's been added so far was the most urgent at its turn.
     invariant every at in (old @transfers).size..@transfers.size {
       is_most_urgent(@known, @transfers[..at], @transfers[at])
     }

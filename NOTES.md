@@ -12,6 +12,9 @@
   copies and no node in a new rack is free. It's trimmed once the block has been spread out. This
   makes more copies than waiting would, and gets a block away from its last copy sooner.
 - **Does a transfer limit cover sending, receiving or both?** We count both against one limit.
+- **Have failures stopped while the network keeps making healthy nodes seem missing?** We say no, so
+  rule 5 needs each node's reports to arrive less than `missing_after` apart. On a worse network,
+  copies still progress whenever both ends are heard from, but extras may keep being made and trimmed.
 
 ## Rules that must always hold
 

@@ -75,24 +75,48 @@ still fail just after it confirms. That's why `backups` is endangered at tick 20
 
 ## What's proved
 
-- The coordinator orders a deletion only if enough confirmed copies remain, in enough racks, on other
-  nodes that aren't retiring. It deletes at most one copy of a block in a round, and that copy isn't
-  known again until its node reports having seen those orders or later ones. A node ignores orders
-  that were overtaken or repeated.
-- A download joins a node's inventory only when all of its chunks have arrived, and a report lists
-  just that inventory. The coordinator's known copies come from reports alone.
-- Each repair that the coordinator starts is for a block with the fewest known copies, among those
-  that can start. Once every node has reported or gone missing, a round leaves none that could start.
-- No node's orders have more transfers than its limit, and a node takes on just those in its orders.
+These hold however messages are delayed, lost, repeated or reordered.
+
+- **Trimming.** A deletion is ordered only if enough confirmed copies remain, in enough racks, on other
+  nodes that aren't retiring. No report from before the surplus was noticed confirms a copy. At most
+  one copy of a block is trimmed in a round, and a further surplus has to be noticed and confirmed afresh.
+- **Known copies are real.** Each is on its node's disk, unless the node was wiped after it wrote the
+  report, and no order that's on its way can delete it.
+- **Unfinished copies.** A download joins a node's inventory only when all of the block's chunks have
+  arrived, and a report lists just that inventory. Known copies come from reports alone.
+- **Repair order.** Each repair that the coordinator starts is for a block with the fewest known copies,
+  among those that can start. Once every node has reported or gone missing, a round leaves none that
+  could start.
+- **Transfer limits.** No node ever has more transfers than its limit, and it asks for, agrees to send
+  and takes chunks only for those.
+- **Failures.** A power cut loses a node's unfinished copies and keeps the rest, a wipe loses both, and
+  a disconnection neither. While a node is off or disconnected, it sends nothing and no message changes it.
+
+The proofs stop in these places:
+
+- They count the remaining copies when a deletion is ordered, and not when it's carried out. By
+  either time a node that confirmed may have gone down or been wiped, which no coordinator could know.
+- They say what each failure does, and not that it happens at the scenario's tick, or that `retire`
+  reaches the coordinator.
+- They don't say that a repair ever finishes or a trim is ever carried out.
+- They cover calls that return. Indexes and arithmetic that the compiler can't prove safe, and the
+  `require` lines in `survey` and the timeline, are checked at run time.
+
+The claims that span the network are in `src/cluster.stet`, and their terms in `src/*_rules.stet`.
 
 ## What's only tested
 
-Those proofs are each about one step of one party. These are tested, mostly by auditing every tick of
-generated runs with failures and lost, late and repeated messages:
+These are tested, mostly by auditing every tick of generated runs with failures and lost, late and
+repeated messages (`src/*audit.tests`):
 
-- that the steps together keep enough copies on the real disks, and give each download its full size
+- that when a deletion is carried out, enough other copies are on the disks of nodes that weren't
+  retiring when it was ordered. A copy that was just wiped is excused only if its node really held it
+  and reported it after the surplus was noticed.
+- that each failure and retirement happens at its tick, and that no disk changes without a line in the log
 - that once failures stop, blocks are repaired, extras are trimmed and retiring nodes are emptied
-- the timeline, the network, reading a scenario, the output, and that a seed repeats its run
+- which block, source, target or surplus copy is chosen when several would do
+- the timeline, the network's delays and losses, reading a scenario, the output, the exit codes, and
+  that a seed repeats its run
 
 Run time grows with blocks times rounds. 100 nodes with 20,000 blocks take about a second for 1,200
 ticks, and with 100,000 blocks about 25 seconds for 3,000.

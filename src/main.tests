@@ -79,6 +79,21 @@ test "a column shows the worst of its ticks" with scenarios {
   })
 }
 
+// The block has three copies in one rack until it's spread out, and is then trimmed to two.
+test "a column counts an endangered block's copies from when it was endangered" with scenarios {
+  input = """
+    \{
+      "racks": [\{"name": "a", "nodes": ["a1", "a2", "a3"]}, \{"name": "b", "nodes": ["b1"]}],
+      "blocks": [\{"name": "x", "copies": 2, "on": ["a1", "a2", "a3"]}],
+      "ticks": 6000
+    }
+    """
+
+  with_tool(() => {
+    expect run_command("", input: input).stdout.lines()[2] == "x     3{".".repeat(59)}"
+  })
+}
+
 test "a retiring node is summed up from its disk, and not from its last report" with scenarios {
   events = `{"at": 0, "action": "retire", "node": "a1"}, {"at": 11, "action": "wipe", "node": "a1"}`
   with_tool(() => {

@@ -14,6 +14,10 @@ pub type Condition =
 pub data Reading { condition: Condition, copies: Size, racks: Size }
 
 pub fn Reading.worst_with(self, other: Reading) -> Reading {
+  // A safe tick has no say in how bad a danger was.
+  claim if @condition is :safe and other.condition is not :safe { result == other }
+  claim if other.condition is :safe and @condition is not :safe { result == self }
+
   Reading {
     condition: if Int(other.condition) > Int(@condition) { other.condition } else { @condition },
     copies: min(@copies, other.copies),

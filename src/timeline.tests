@@ -100,3 +100,23 @@ test "each period and each column shows exactly the worst of its ticks" (seed: I
     }
   }
 }
+
+type Few = Int where 1 <= it <= 4
+
+// The legend says that a digit means "endangered, with that many copies". A storm seldom leaves a
+// block safe with fewer copies than it had in danger, so this draws the ticks themselves.
+test "a column shows a state that its block was really in" (ticks: List<(Condition, Few)>) {
+  if ticks.is_empty() { return }
+  changes = List.filled_by(ticks.size, at => {
+    (condition, held) = ticks[at]
+    copies = if condition is :safe | :endangered { Size(held) } else { 0 }
+    Change { at, reading: Reading { condition, copies, racks: min(copies, 1) } }
+  })
+
+  timeline = Timeline { changes: [changes], ticks: ticks.size }
+  for from in 0..ticks.size {
+    until = min(from + 4, ticks.size)
+    shown = timeline.worst(0, from, until)
+    expect changes[from..until].any(change => change.reading == shown)
+  }
+}

@@ -18,8 +18,12 @@ pub fn Reading.worst_with(self, other: Reading) -> Reading {
   claim if @condition is :safe and other.condition is not :safe { result == other }
   claim if other.condition is :safe and @condition is not :safe { result == self }
 
+  if other.condition != @condition {
+    return if Int(other.condition) > Int(@condition) { other } else { self }
+  }
+
   Reading {
-    condition: if Int(other.condition) > Int(@condition) { other.condition } else { @condition },
+    condition: @condition,
     copies: min(@copies, other.copies),
     racks: min(@racks, other.racks),
   }

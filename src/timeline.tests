@@ -77,10 +77,12 @@ test "the timeline matches a look at every node in every tick" (seed: Int) {
 
 fn worst_of(readings: [Reading]) -> Reading? {
   worst_first = [Condition.lost, :unreachable, :endangered, :safe]
+  condition = try worst_first.first_where(worst => readings.any(each => each.condition == worst))
+  counted = readings.filter(each => condition is :safe or each.condition is not :safe)
   Reading {
-    condition: try worst_first.first_where(worst => readings.any(each => each.condition == worst)),
-    copies: try readings.map(each => each.copies).min(),
-    racks: try readings.map(each => each.racks).min(),
+    condition,
+    copies: try counted.map(each => each.copies).min(),
+    racks: try counted.map(each => each.racks).min(),
   }
 }
 

@@ -1,13 +1,13 @@
 #!/bin/sh
 set -eu
-# Makes one thing in a scenario huge. Each run takes a second or two if the work is in proportion to
-# that, and over a minute if it grows with its square. The limit is on CPU time, not the clock's.
+# Makes one thing at a time huge. A run takes about a second if its work is in proportion to that,
+# and over a minute if it grows with the square. The limit is on each run's CPU time.
 ulimit -t 30
 
 # Three racks, and blocks that start on n0 alone and need a copy in a second rack.
 # The arguments are awk's, and change the defaults below.
 scenario() {
-  awk -v nodes=3 -v blocks=1 -v size=1 -v limit=2 -v ticks=60 "$@" 'BEGIN {
+  awk -v nodes=3 -v blocks=1 -v size=1 -v limit=2 -v ticks=60 -v retire=0 -v cuts=0 "$@" 'BEGIN {
     printf "{\"ticks\": %d, \"transfer_limit\": %d, \"racks\": [", ticks, limit
     for (rack = 0; rack < 3; rack++) {
       printf "%s{\"name\": \"r%d\", \"nodes\": [\"n%d\"", (rack ? "," : ""), rack, rack
@@ -21,6 +21,12 @@ scenario() {
       printf "\"copies\": 2, \"on\": [\"n0\"]}"
     }
 
+    printf "], \"events\": [{\"at\": 0, \"action\": \"%s\", ", (retire ? "retire" : "power_on")
+    printf "\"node\": \"n0\"}"
+    for (at = 0; at < 2 * cuts; at++) {
+      printf ",{\"at\": %d, \"action\": \"power_%s\", \"node\": \"n0\"}", at, (at % 2 ? "on" : "off")
+    }
+
     printf "]}"
   }'
 }
@@ -31,4 +37,8 @@ ends_safe() {
   "$PROGRAM" scenario.json > out || { echo "exit code $? with $*"; exit 1; }
 }
 
-ends_safe -v blocks=100000 -v limit=1000000
+ends_safe -v blocks=100000 -v limit=1000000              # transfers at once
+ends_safe -v blocks=100000 -v limit=1000000 -v retire=1  # deletions at once
+ends_safe -v nodes=100000
+ends_safe -v size=500000 -v ticks=500100
+ends_safe -v cuts=200000 -v ticks=400100                 # failures, and periods of danger

@@ -60,7 +60,7 @@ fn is_from(message: Message, node: NodeId) -> Bool {
 fn check_idle(was: Machine, machine: Machine, actions: [Action]) {
   node = machine.node
   expect node.obeyed == was.node.obeyed and node.reports_written == was.node.reports_written
-  expect node.transfers == if actions.has(:power_off) { [] } else { was.node.transfers }
+  expect node.transfers == if actions.has(:power_off) { Set() } else { was.node.transfers }
   if actions.has(:power_off) or actions.has(:wipe) {
     expect node.downloads.is_empty()
   } else {

@@ -13,7 +13,7 @@ pub type Node {
   pub readonly reports_written: Size = 0,
 
   // These are in its memory.
-  pub readonly transfers: List<Transfer> = [],
+  pub readonly transfers: Set<Transfer> = Set(),
   pub readonly downloads: Map<BlockId, Download> = Map(),
 
   // How many reports it had written when it was last wiped, or 0.
@@ -52,7 +52,7 @@ pub fn Node.obey(edit self, orders: Orders) -> List<BlockId> {
   claim if orders.round <= old @obeyed {
     identical(self, old self)
   } else {
-    @obeyed == orders.round and @transfers == orders.transfers
+    @obeyed == orders.round and @transfers == Set.of(orders.transfers)
   }
 
   claim if orders.round > old @obeyed {
@@ -67,7 +67,7 @@ pub fn Node.obey(edit self, orders: Orders) -> List<BlockId> {
 
   if orders.round <= @obeyed { return [] }
   @obeyed = orders.round
-  @transfers = orders.transfers
+  @transfers = Set.of(orders.transfers)
 
   var deleted = List<BlockId>()
   for block in orders.deletions {

@@ -19,14 +19,18 @@ spec fn destination(known: Picture, node: NodeId) -> Site {
   Site { node, rack: if node < known.hosts.size { known.hosts[node].rack } else { 0 } }
 }
 
+spec fn destinations(known: Picture, running: [Transfer], block: Int) -> [Site] {
+  running
+    .filter(transfer => transfer.block == block)
+    .map(transfer => destination(known, transfer.target))
+}
+
 // Where the block will be if its transfers finish. This only keeps a repair from being ordered
 // twice. An unfinished copy has no say in how urgent a block is, or in trimming.
 spec fn expected_sites(known: Picture, running: [Transfer], block: BlockId) -> [Site] {
   if block >= known.blocks.size { return [] }
   known.blocks[block].copies.filter(held => not held.is_retiring).map(held => held.site)
-    + running
-      .filter(transfer => transfer.block == block)
-      .map(transfer => destination(known, transfer.target))
+    + destinations(known, running, block)
 }
 
 spec fn is_target(known: Picture, running: [Transfer], block: BlockId, node: NodeId) -> Bool {
@@ -58,10 +62,13 @@ pub spec fn is_whole(known: Picture, transfer: Transfer) -> Bool {
 pub type Plan {
   pub readonly known: Picture,
   pub readonly transfers: List<Transfer>,
-  busy: List<Size>,  // How many of the transfers each node takes part in.
+  busy: List<Size>,            // How many of the transfers each node takes part in.
+  incoming: List<List<Site>>,  // Where each block is being copied to.
 }
   claim @busy.size == @known.hosts.size
   claim every node, count in @busy { count == load(@transfers, node) }
+  claim @incoming.size == @known.blocks.size
+  claim every block, sites in @incoming { sites == destinations(@known, @transfers, block) }
   claim every transfer in @transfers { is_whole(@known, transfer) }
 
   // No node takes part in more transfers than its limit.
@@ -71,7 +78,8 @@ pub fn Plan.new(take known: Picture) -> Plan {
   claim result.known == old known and result.transfers.is_empty()
 
   busy = List.filled(known.hosts.size, Size(0))
-  Plan { known, transfers: [], busy }
+  incoming = List.filled(known.blocks.size, List<Site>())
+  Plan { known, transfers: [], busy, incoming }
 }
 
 pub fn Plan.transfers_of(self, node: NodeId) -> List<Transfer> {
@@ -83,10 +91,7 @@ pub fn Plan.transfers_of(self, node: NodeId) -> List<Transfer> {
 fn Plan.expected(self, block: BlockId) -> List<Site> {
   claim result == expected_sites(@known, @transfers, block)
 
-  @known.blocks[block].staying()
-    + @transfers
-      .filter(transfer => transfer.block == block)
-      .map(transfer => Site { node: transfer.target, rack: @known.hosts[transfer.target].rack })
+  @known.blocks[block].staying() + @incoming[block]
 }
 
 fn Plan.is_free(self, node: NodeId) -> Bool {
@@ -114,6 +119,8 @@ fn Plan.add(edit self, transfer: Transfer) {
   @transfers.push(transfer)
   @busy[transfer.source] += 1
   @busy[transfer.target] += 1
+  site = Site { node: transfer.target, rack: @known.hosts[transfer.target].rack }
+  @incoming[transfer.block].push(site)
 }
 
 // Keeps a transfer from the last round if it could start now. So it's dropped once it has finished,
@@ -186,7 +193,7 @@ fn Plan.turns(self) -> List<Turn> {
     if block.need.is_met_by(staying) { continue }
     turns.push(Turn {
       copies: block.copies.size,
-      under_way: @transfers.count(transfer => transfer.block == id),
+      under_way: @incoming[id].size,
       racks: rack_count(block.copies.map(held => held.site)),
       block: id,
     })

@@ -16,7 +16,7 @@ spec fn transfers_fit(layout: Layout, node: NodeId, transfers: [Transfer]) -> Bo
 }
 
 pub spec fn node_fits(layout: Layout, node: Node) -> Bool {
-  transfers_fit(layout, node.id, node.transfers)
+  transfers_fit(layout, node.id, node.transfers.keys())
     and every block, download in node.downloads { is_full_size(layout, block, download.chunks) }
 }
 

@@ -35,6 +35,12 @@ pub fn Audit.step(edit self, edit cluster: Cluster) {
     for block, _ in machine.node.downloads { expect not machine.node.blocks.has(block) }
   }
 
+  // The order of repairs is judged by the events, so none may start without one.
+  for transfer in cluster.coordinator.transfers {
+    expect before.coordinator.transfers.has(transfer)
+      or step.events.any(event => event is :decided(:started(started, _)) and started == transfer)
+  }
+
   if step.at % cluster.scenario.report_every == 0 { check_priority(cluster, step) }
 }
 

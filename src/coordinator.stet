@@ -26,9 +26,9 @@ pub type Coordinator {
   claim every transfer in @transfers { is_full_size(@layout, transfer.block, transfer.chunks) }
   claim every method { identical(@layout, old @layout) }
 
-  // Rounds are counted, and surpluses are noticed, only by `run_round`.
+  // Rounds are counted, repairs are started and surpluses are noticed only by `run_round`.
   claim every method except [run_round] {
-    @round == old @round and identical(@trimmer, old @trimmer)
+    @round == old @round and @transfers == old @transfers and identical(@trimmer, old @trimmer)
   }
 
 pub fn Coordinator.new(take layout: Layout, missing_after: Positive) -> Coordinator {
@@ -89,6 +89,9 @@ pub fn Coordinator.run_round(edit self) -> Outcome {
   claim every at, transfer in @transfers {
     (old @transfers).has(transfer) or is_most_urgent(known, @transfers[..at], transfer)
   }
+
+  // Only a transfer that's still needed and possible is kept ahead of the queue.
+  claim every at, transfer in @transfers { can_start(known, @transfers[..at], transfer) }
 
   claim if (old @peers).all(peer => peer.standing is not :awaited) {
     every repair: Transfer { not can_start(known, @transfers, repair) }
@@ -172,6 +175,10 @@ fn schedule(edit plan: Plan, under_way: [Transfer], edit decisions: List<Decisio
   proved require every transfer in under_way { is_whole(plan.known, transfer) }
   claim plan.known == (old plan).known
   claim every repair: Transfer { not can_start(plan.known, plan.transfers, repair) }
+  claim every at, transfer in plan.transfers {
+    can_start(plan.known, plan.transfers[..at], transfer)
+  }
+
   claim every at, transfer in plan.transfers {
     under_way.has(transfer) or is_most_urgent(plan.known, plan.transfers[..at], transfer)
   }

@@ -8,7 +8,7 @@ import ./network { Message, Network }
 import ./node { Node }
 import ./placement { BlockId, NodeId }
 import ./scenario { Action, Incident, Scenario }
-import ./transfer_rules { message_fits, node_fits }
+import ./transfer_rules { are_chunks_allowed, message_fits, node_fits }
 import ./trim_rules {
   is_harmless, is_in_sequence, is_unheard_of, known_copies_are_real, round_named,
 }
@@ -50,6 +50,12 @@ pub type Cluster {
   claim identical(@coordinator.layout, @scenario.layout)
   claim every machine in @machines { node_fits(@scenario.layout, machine.node) }
   claim every sent in @network.in_flight.items() { message_fits(@scenario.layout, sent.message) }
+
+  // No chunk comes from a node that hasn't the block, or goes around a limit. The two methods that
+  // are let off only call the others in turn, and a node's orders may change between those calls.
+  claim every method except [step, exchange_messages] {
+    are_chunks_allowed(old @machines, old @network, @network)
+  }
 
   // No unfinished copy outlasts a power cut.
   claim every machine in @machines { machine.is_powered or machine.node.downloads.is_empty() }

@@ -86,8 +86,8 @@ fn while_copying(later: [(Tick, Action, NodeId)]) -> Cluster {
 
 fn Cluster.chunks_fetched(self) -> Int { @machines[0].node.downloads[0].received.size }
 
-test "a source that's down sends no more chunks, though those on their way arrive" {
-  var cluster = while_copying([(40, each(Action.power_off, Action.disconnect), 2)])
+test "a source that's down or wiped sends no more chunks, though those on their way arrive" {
+  var cluster = while_copying([(40, each(Action.power_off, Action.disconnect, Action.wipe), 2)])
   at_failure = cluster.chunks_fetched()
   cluster.run_until(42)
   arrived = cluster.chunks_fetched()

@@ -1,7 +1,8 @@
 // What's true of every node's transfers at every moment, and of the orders that are on their way.
+import ./cluster { Machine }
 import ./layout { Layout }
 import ./messages { Transfer }
-import ./network { Message }
+import ./network { Message, Network }
 import ./node { Node }
 import ./placement { BlockId, NodeId }
 
@@ -25,5 +26,23 @@ pub spec fn message_fits(layout: Layout, message: Message) -> Bool {
     transfers_fit(layout, node, orders.transfers)
   } else {
     true
+  }
+}
+
+spec fn takes_part(machines: [Machine], id: NodeId, transfer: Transfer) -> Bool {
+  id < machines.size and machines[id].node.transfers.has(transfer)
+}
+
+// Each new chunk is for one of its sender's own transfers, and is read from a finished copy.
+pub spec fn are_chunks_allowed(machines: [Machine], before: Network, after: Network) -> Bool {
+  every sent in after.in_flight.items() {
+    before.carries(sent.message) or match sent.message {
+      :request(chunk) => takes_part(machines, chunk.transfer.target, chunk.transfer)
+      :reply(chunk) => {
+        takes_part(machines, chunk.transfer.source, chunk.transfer)
+          and machines[chunk.transfer.source].node.blocks.has(chunk.transfer.block)
+      }
+      :report(_) | :orders(_, _) => true
+    }
   }
 }

@@ -2,6 +2,7 @@
 // none of the code that plans repairs or trims.
 import ./cluster { Cluster, Step }
 import ./failure_audit { check_failures, is_up, sent_between }
+import ./layout { Tick }
 import ./messages { Transfer }
 import ./placement { BlockId, NodeId }
 import ./trim_audit { TrimAudit }
@@ -9,6 +10,7 @@ import ./trim_audit { TrimAudit }
 pub type Audit {
   trims: TrimAudit,
   chunks_arrived: Map<(BlockId, NodeId), Set<Int>> = Map(),
+  heard_at: Map<NodeId, Tick> = Map(),
   pub readonly repairs: Int = 0,
   pub readonly deletions: Int = 0,
 }
@@ -21,6 +23,7 @@ pub fn Audit.step(edit self, edit cluster: Cluster) {
   check_failures(before, cluster, step)
   @trims.check(before, cluster, step)
   check_requests(before, cluster)
+  @check_standing(before, cluster, step)
   @note_chunks(before, cluster, step)
   for event in step.events {
     match event {
@@ -86,6 +89,16 @@ fn check_requests(before: Cluster, after: Cluster) {
     :request(chunk) = message else continue
     first = asked.get_or_insert((chunk.transfer.block, chunk.transfer.target), chunk.index)
     expect chunk.index == first
+  }
+}
+
+// A node is missing just when no new report has come from it for `missing_after` ticks.
+fn Audit.check_standing(edit self, before: Cluster, after: Cluster, step: Step) {
+  for id, peer in after.coordinator.peers {
+    if peer.sequence > before.coordinator.peers[id].sequence { @heard_at[id] = step.at }
+    silent_for = step.at - (@heard_at.get(id) else 0)
+    expect (peer.standing == :missing) == (silent_for >= after.scenario.missing_after)
+    expect (peer.standing == :present) == (@heard_at.has(id) and peer.standing != :missing)
   }
 }
 

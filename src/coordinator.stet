@@ -46,6 +46,13 @@ pub fn Coordinator.hear(edit self, take report: Report, now: Tick) -> Bool {
 
 // Returns the nodes that have just gone missing.
 pub fn Coordinator.check_silence(edit self, now: Tick) -> List<NodeId> {
+  // No node that's been silent too long is still counted on, and no other is given up.
+  claim @peers.size == old @peers.size
+  claim every node, was in old @peers {
+    @peers[node].standing
+      == if now - was.heard_at >= @missing_after { :missing } else { was.standing }
+  }
+
   var missing = List<NodeId>()
   for node in 0..@peers.size {
     if @peers[node].check_silence(now, @missing_after) { missing.push(node) }

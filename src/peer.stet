@@ -29,6 +29,10 @@ pub type Peer {
     every block, round in old @deleting { round <= @obeyed or @deleting.has(block) }
   }
 
+  // Only its own new report shows that a node is there, and only silence that it's missing.
+  claim every method except [hear] { @heard_at == old @heard_at }
+  claim every method except [hear, check_silence] { @standing == old @standing }
+
 pub fn Peer.new() -> Peer { Peer {} }
 
 // A report that was overtaken or repeated is ignored, and isn't even a sign of life.
@@ -39,6 +43,8 @@ pub fn Peer.hear(edit self, take report: Report, now: Tick) {
     @blocks == (old report).blocks
       and @obeyed == (old report).obeyed
       and @sequence == (old report).sequence
+      and @standing == :present
+      and @heard_at == now
   }
 
   claim every block, round in old @deleting {
@@ -56,6 +62,9 @@ pub fn Peer.hear(edit self, take report: Report, now: Tick) {
 
 // Returns true if the node has just gone missing.
 pub fn Peer.check_silence(edit self, now: Tick, missing_after: Positive) -> Bool {
+  claim @standing == if now - @heard_at >= missing_after { :missing } else { old @standing }
+  claim result == (@standing != old @standing)
+
   if @standing is :missing or now - @heard_at < missing_after { return false }
   @standing = :missing
   true

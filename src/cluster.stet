@@ -2,12 +2,12 @@
 // each other only from messages. The one exception is `retire`, which the operator tells the
 // coordinator directly.
 import ./coordinator { Coordinator, Decision, can_lose }
-import ./failure_rules { are_senders_up, has_effect, is_up, respects_failures }
+import ./failure_rules { are_senders_up, has_effect, is_result_of, is_up, respects_failures }
 import ./layout { Tick }
 import ./network { Message, Network }
 import ./node { Node }
 import ./placement { BlockId, NodeId }
-import ./scenario { Action, Incident, Scenario }
+import ./scenario { Action, Scenario, is_in_order }
 import ./transfer_rules { are_chunks_allowed, message_fits, node_fits }
 import ./trim_rules {
   is_harmless, is_in_sequence, is_unheard_of, known_copies_are_real, round_named,
@@ -60,8 +60,16 @@ pub type Cluster {
   // No unfinished copy outlasts a power cut.
   claim every machine in @machines { machine.is_powered or machine.node.downloads.is_empty() }
 
+  // The scenario's incidents are carried out in turn, and none is early, skipped or made up.
+  claim @incidents_done <= @scenario.incidents.size
+  claim every incident in @scenario.incidents[..@incidents_done] { incident.at <= @now }
+  claim is_result_of(@scenario.incidents[..@incidents_done], @machines, @coordinator.peers)
+  claim every method { identical(@scenario, old @scenario) }
+  claim every method except [step] { @now == old @now }
+  claim every method except [step, apply_next] { @incidents_done == old @incidents_done }
+
   // Only an incident can take a node down, bring it back or change it while it's down.
-  claim every method except [step, apply] { respects_failures(old @machines, @machines) }
+  claim every method except [step, apply_next] { respects_failures(old @machines, @machines) }
 
   // A node that's down sends nothing.
   claim every method except [step] { are_senders_up(old @machines, old @network, @network) }
@@ -85,10 +93,17 @@ pub fn Cluster.new(take scenario: Scenario) -> Cluster {
 pub fn Cluster.is_over(self) -> Bool { @now >= @scenario.ticks }
 
 pub fn Cluster.step(edit self) -> Step {
+  // None is late, either.
+  claim result.at == old @now and @now == old @now + 1
+  claim if is_in_order(@scenario.incidents) {
+    every index, incident in @scenario.incidents {
+      (index < @incidents_done) == (incident.at < @now)
+    }
+  }
+
   var step = Step { at: @now }
   while @scenario.incidents.get(@incidents_done) is some(incident) and incident.at <= @now {
-    @apply(incident, edit step)
-    @incidents_done += 1
+    @apply_next(edit step)
   }
 
   @exchange_messages(edit step)
@@ -96,16 +111,20 @@ pub fn Cluster.step(edit self) -> Step {
   step
 }
 
-fn Cluster.apply(edit self, incident: Incident, edit step: Step) {
-  claim @machines.size == old @machines.size
+fn Cluster.apply_next(edit self, edit step: Step) {
+  proved require @scenario.incidents.get(@incidents_done) is some(next) and next.at <= @now
+  spec due = (old @scenario).incidents[old @incidents_done]
+  claim @incidents_done == old @incidents_done + 1 and @machines.size == old @machines.size
   claim every id, was in old @machines {
-    if id == incident.node {
-      has_effect(incident.action, was, @machines[id])
+    if id == due.node {
+      has_effect(due.action, was, @machines[id])
     } else {
       identical(@machines[id], was)
     }
   }
 
+  incident = @scenario.incidents[@incidents_done]
+  @incidents_done += 1
   edit machine = @machines[incident.node]
   step.events.push(:incident(incident.action, incident.node))
   step.touched.add_all(machine.node.blocks)

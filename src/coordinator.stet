@@ -80,6 +80,7 @@ spec fn only_adds_deletions(before: [Peer], after: [Peer], round: Round) -> Bool
     identical(now.blocks, was.blocks)
       and now.sequence == was.sequence
       and now.obeyed == was.obeyed
+      and now.is_retiring == was.is_retiring
       and every block: BlockId {
         now.deleting.get(block) == was.deleting.get(block) or now.deleting.get(block) == round
       }

@@ -1,7 +1,8 @@
 // What a failure does to a node, in the terms that the cluster's claims use.
 import ./cluster { Machine }
 import ./network { Network }
-import ./scenario { Action }
+import ./peer { Peer }
+import ./scenario { Action, Incident }
 
 // The table of actions in README.md.
 pub spec fn has_effect(action: Action, was: Machine, now: Machine) -> Bool {
@@ -21,6 +22,27 @@ pub spec fn has_effect(action: Action, was: Machine, now: Machine) -> Bool {
         and now.node.downloads.is_empty()
     }
     :retire => identical(now, was)
+  }
+}
+
+spec fn is_left_on(done: [Incident], node: Int, on: Action, off: Action) -> Bool {
+  last = done.last() else return true
+  if last.node == node and (last.action == on or last.action == off) { return last.action == on }
+  is_left_on(done[..done.size - 1], node, on, off)
+}
+
+pub spec fn has_had(done: [Incident], node: Int, action: Action) -> Bool {
+  any incident in done { incident.node == node and incident.action == action }
+}
+
+// Each node is off, disconnected or retiring just as these incidents left it, and wiped only by
+// one.
+pub spec fn is_result_of(done: [Incident], machines: [Machine], peers: [Peer]) -> Bool {
+  peers.size == machines.size and every id, machine in machines {
+    machine.is_powered == is_left_on(done, id, :power_on, :power_off)
+      and machine.is_connected == is_left_on(done, id, :reconnect, :disconnect)
+      and peers[id].is_retiring == has_had(done, id, :retire)
+      and (machine.node.wiped_after == 0 or has_had(done, id, :wipe))
   }
 }
 

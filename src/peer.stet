@@ -33,6 +33,9 @@ pub type Peer {
   claim every method except [hear] { @heard_at == old @heard_at }
   claim every method except [hear, check_silence] { @standing == old @standing }
 
+  // Retirement can't be undone.
+  claim every method except [retire] { @is_retiring == old @is_retiring }
+
 pub fn Peer.new() -> Peer { Peer {} }
 
 // A report that was overtaken or repeated is ignored, and isn't even a sign of life.

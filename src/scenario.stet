@@ -56,7 +56,15 @@ data EventEntry { at: Tick, action: Action, node: Name? = none, rack: Name? = no
 
 ScenarioFile is Json
 
+pub spec fn is_in_order(incidents: [Incident]) -> Bool {
+  every later in 0..incidents.size {
+    every earlier in 0..later { incidents[earlier].at <= incidents[later].at }
+  }
+}
+
 pub fn parse(source: [u8]) -> Scenario {
+  claim if succeeds { is_in_order(result.incidents) }
+
   file = json.decode_strict<ScenarioFile>(source) catch e { fail Invalid { message: "{e}" } }
   rack_ids = number("rack", file.racks.map(rack => rack.name))
   var nodes = List<NodeSpec>()

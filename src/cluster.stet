@@ -2,15 +2,18 @@
 // each other only from messages. The one exception is `retire`, which the operator tells the
 // coordinator directly.
 import ./coordinator { Coordinator, Decision, can_lose }
-import ./failure_rules { are_senders_up, has_effect, is_result_of, is_up, respects_failures }
+import ./failure_rules {
+  are_senders_up, has_effect, has_had, is_result_of, is_up, respects_failures,
+}
 import ./layout { Tick }
 import ./network { Message, Network }
 import ./node { Node }
-import ./placement { BlockId, NodeId }
+import ./placement { BlockId, NodeId, meets }
 import ./scenario { Action, Scenario, is_in_order }
 import ./transfer_rules { are_chunks_allowed, message_fits, node_fits }
 import ./trim_rules {
-  is_harmless, is_in_sequence, is_unheard_of, known_copies_are_real, round_named,
+  counted_copies_remain, only_trims_delete, is_harmless, is_in_sequence, is_unheard_of,
+  known_copies_are_real, round_named,
 }
 
 pub data Machine { node: Node, is_powered: Bool = true, is_connected: Bool = true }
@@ -46,6 +49,16 @@ pub type Cluster {
     is_harmless(@machines, @coordinator.peers, sent.message)
   }
 
+  // However late a deletion is carried out, the copies that were to remain are still there.
+  claim counted_copies_remain(@coordinator.latest_trims, @machines)
+  claim every method {
+    every block, _ in (old @coordinator).latest_trims { @coordinator.latest_trims.has(block) }
+  }
+
+  claim every method except [step, apply_next] {
+    only_trims_delete(old @machines, @machines, @coordinator.latest_trims)
+  }
+
   // No node takes part in more transfers than its limit, or waits for less than a whole block.
   claim identical(@coordinator.layout, @scenario.layout)
   claim every machine in @machines { node_fits(@scenario.layout, machine.node) }
@@ -73,6 +86,21 @@ pub type Cluster {
 
   // A node that's down sends nothing.
   claim every method except [step] { are_senders_up(old @machines, old @network, @network) }
+
+// The harm that trimming must never do. At any time after a block was trimmed, enough copies in
+// enough racks are on the disks, but for those that the scenario has wiped.
+pub proof fn trims_leave_enough(cluster: Cluster, block: BlockId) {
+  require cluster.coordinator.latest_trims.has(block)
+
+  spec trim = cluster.coordinator.latest_trims[block]
+  spec layout = cluster.scenario.layout
+  spec done = cluster.scenario.incidents[..cluster.incidents_done]
+  claim meets(trim.confirmed(layout, block), layout.blocks[block].need)
+  claim every site in trim.confirmed(layout, block) {
+    site.rack == layout.nodes[site.node].rack
+      and (cluster.machines[site.node].node.blocks.has(block) or has_had(done, site.node, :wipe))
+  }
+}
 
 pub fn Cluster.new(take scenario: Scenario) -> Cluster {
   claim every machine in result.machines { machine.node.wiped_after == 0 }

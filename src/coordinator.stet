@@ -8,6 +8,7 @@ import ./repair { Plan, can_start, is_most_urgent, is_whole }
 import ./survey { reported_copies, survey }
 import ./transfer_rules { is_full_size }
 import ./trim { Deletion, Trimmer, confirmed_elsewhere, has_surplus }
+import ./trim_history { Trims, are_upheld, with_trims }
 
 pub type Decision =
   | started(transfer: Transfer, known_copies: Size)
@@ -22,7 +23,10 @@ pub type Coordinator {
   pub readonly round: Round = 0,
   pub readonly transfers: List<Transfer> = [],
   pub readonly trimmer: Trimmer,
+  pub readonly latest_trims: ProofOnly<Trims> = proof_only(Trims()),
 }
+  claim are_upheld(@latest_trims, @layout, @peers)
+  claim every method except [run_round] { identical(@latest_trims, old @latest_trims) }
   claim every transfer in @transfers { is_full_size(@layout, transfer.block, transfer.chunks) }
   claim every method { identical(@layout, old @layout) }
 
@@ -133,6 +137,12 @@ pub fn Coordinator.run_round(edit self) -> Outcome {
     every block in orders.deletions { not @trimmer.noticed_in.has(block) }
   }
 
+  // A block's latest trim is never forgotten, and a new one goes by the reports as they stood.
+  claim every block, _ in old @latest_trims { @latest_trims.has(block) }
+  claim every block, trim in @latest_trims {
+    identical((old @latest_trims).get(block), some(trim)) or identical(trim.peers, old @peers)
+  }
+
   // No two nodes are told to delete the same block, each relying on the other's copy.
   claim every node, orders in result.orders {
     every other, others in result.orders {
@@ -149,6 +159,8 @@ pub fn Coordinator.run_round(edit self) -> Outcome {
   @transfers = plan.transfers
 
   deletions = @trimmer.decide(plan.known, @round)
+  @latest_trims =
+    proof_only(with_trims(@latest_trims, deletions, (old @trimmer).noticed_in, @peers))
   expect_deletions(edit @peers, deletions, @round)
   for deletion in deletions { decisions.push(:trimmed(deletion)) }
 
@@ -165,6 +177,12 @@ fn expect_deletions(edit peers: [Peer], deletions: [Deletion], round: Round) {
   claim only_adds_deletions(old peers, peers, round)
   claim every deletion in deletions {
     deletion.node < peers.size and peers[deletion.node].deleting.get(deletion.block) == round
+  }
+
+  claim every node, peer in peers {
+    every block, _ in peer.deleting {
+      (old peers)[node].deleting.has(block) or deletions.has(Deletion { block, node })
+    }
   }
 
   for at, deletion in deletions {

@@ -33,6 +33,8 @@ pub type Peer {
   claim every method except [hear] { @heard_at == old @heard_at }
   claim every method except [hear, check_silence] { @standing == old @standing }
 
+  claim @sequence > 0 or @standing is not :present
+
   // Retirement can't be undone.
   claim every method except [retire] { @is_retiring == old @is_retiring }
 

@@ -15,6 +15,14 @@ pub spec fn reported_copies(
 ) -> [KnownCopy] {
   decreases count
 
+  claim every held in result {
+    id = held.site.node
+    id < peers.size
+      and id < layout.nodes.size
+      and held.site.rack == layout.nodes[id].rack
+      and peers[id].has_known_copy(block)
+  }
+
   // No node is counted twice.
   claim every held in result { held.site.node < count }
   claim every at in 1..result.size { result[at - 1].site.node < result[at].site.node }

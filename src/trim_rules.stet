@@ -6,6 +6,7 @@ import ./node { Node }
 import ./peer { Peer }
 import ./placement { BlockId }
 import ./survey { reported_copies }
+import ./trim_history { Trims }
 
 pub spec fn round_named(message: Message) -> Int {
   match message {
@@ -77,6 +78,26 @@ pub proof fn surveyed_copies_are_real(
 
   if count > 0 {
     surveyed_copies_are_real(layout, machines, peers, block, count - 1)
+  }
+}
+
+// Each copy that a block's latest trim counted is on its disk, unless that was wiped after it was
+// reported.
+pub spec fn counted_copies_remain(trims: Trims, machines: [Machine]) -> Bool {
+  every block, trim in trims {
+    trim.peers.size == machines.size and every id, was in trim.peers {
+      if id != trim.node and was.has_known_copy(block) {
+        machines[id].node.blocks.has(block) or was.sequence <= machines[id].node.wiped_after
+      }
+    }
+  }
+}
+
+pub spec fn only_trims_delete(before: [Machine], after: [Machine], trims: Trims) -> Bool {
+  after.size == before.size and every id, was in before {
+    every block: BlockId {
+      if was.node.blocks.has(block) { after[id].node.blocks.has(block) or trims.has(block) }
+    }
   }
 }
 

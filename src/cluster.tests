@@ -163,6 +163,21 @@ test "every rule holds through a storm, and the cluster settles after it" (seed:
   _ = weather(seed)
 }
 
+type Delay = Int where 1 <= it <= 30
+
+// `weather` settles on a fast network. Here a reply may take many rounds, to the very end.
+test "the cluster settles on a network that stays slow" (seed: Int, delay: Delay) {
+  stormy = storm(seed)
+  var cluster = Cluster.new(Scenario {
+    ..stormy,
+    missing_after: stormy.report_every + 4,
+    network: Conditions { min_delay: delay, max_delay: delay + 3 },
+  })
+
+  cluster.run_until(stormy.ticks + 100 * (delay + 10))
+  check_settled(cluster)
+}
+
 // The audit once took a finished copy for an unfinished one in this storm.
 test "every rule holds when chunks are on their way as a transfer restarts" { _ = weather(319) }
 

@@ -5,7 +5,11 @@
 - **How fresh must a "confirmed" copy be?** Reports are delayed, so a node may be dead while its
   last report still stands. We take the safer reading: for trimming, a copy is confirmed only by a
   report that its node wrote after the coordinator noticed the surplus. A node can still fail between
-  that report and the deletion, and no coordinator could know. The block is then repaired as usual.
+  that report and the deletion. If all that confirmed are wiped by then, the trim deletes the last copy,
+  which no coordinator could always prevent. Otherwise the block is repaired once a copy can be reached.
+- **Should a confirmation expire before its node is missing?** It doesn't. While a trim waits for one
+  slow node, another that has confirmed may die, and is still relied on for up to `missing_after` ticks.
+  Asking that each has reported lately would shorten that, and slow trimming on a lossy network.
 - **May a block that's already short of racks be trimmed?** We say no, even if the extra copy shares
   a rack with another. So a retiring node isn't emptied while too few other nodes or racks are up.
 - **Is a copy in a rack that already has one a repair?** We say yes, while the block is short of
@@ -13,8 +17,10 @@
   makes more copies than waiting would, and gets a block away from its last copy sooner.
 - **Does a transfer limit cover sending, receiving or both?** We count both against one limit.
 - **Have failures stopped while the network keeps making healthy nodes seem missing?** We say no, so
-  rule 5 needs each node's reports to arrive less than `missing_after` apart. On a worse network,
-  copies still progress whenever both ends are heard from, but extras may keep being made and trimmed.
+  rule 5 needs each node's reports to arrive less than `missing_after` apart. On a worse network, extras
+  may keep being made and trimmed, and repairs and retirements may take many times as long. A canceled
+  copy often starts again on another target, and a chunk that arrives after the cancel is dropped.
+  Preferring the target that has the most chunks should help, but reports would have to list them.
 
 ## Rules that must always hold
 
@@ -48,7 +54,8 @@
   changes nothing, such as powering on a running node, is allowed. A message that's already on its way
   still arrives if its sender fails.
 - The timeline shows the state at the end of each tick, and a column shows the worst of its ticks.
-  Blocks that were always safe are left out.
+  Its digit is the fewest copies that the block had while endangered. Blocks that were always safe
+  are left out.
 - A scenario is refused if it has an unknown field, a name that's repeated, unknown or not one word, an
   empty rack, an event after the last tick, a need that the whole layout couldn't meet, or a
   `missing_after` that isn't above `report_every`. A block may start with too few copies, or none.

@@ -35,7 +35,8 @@ Retiring node w1 is empty.
 
 `--log` first lists each failure, decision and change to a disk, and `--seed N` tries another run of
 the network. With no file, the scenario is read from standard input. The exit code is 0 if every block
-is safe at the end, 1 if not, 2 for bad input and 3 if the output couldn't be written.
+is safe at the end, 1 if not, 2 for bad input and 3 if the output couldn't be written, or
+141 if its pipe was closed.
 
 ## A scenario
 
@@ -47,7 +48,7 @@ It's a JSON object, like [the example](examples/rack-outage.json). Times are in 
 | `blocks` | | Each has a `name`, and `on`, the nodes that it starts on. It may have a `size` in chunks (1), and required `copies` (3) and `racks` (2, or 1 for a single copy). |
 | `events` | none | Each has `at`, an `action`, and either a `node` or a `rack`. |
 | `ticks` | | How long to run. |
-| `transfer_limit` | 2 | How many transfers a node takes part in at once. Each moves up to a chunk a tick. |
+| `transfer_limit` | 2 | How many transfers a node takes part in at once. Each asks for one chunk a tick. |
 | `transfer_limits` | none | Other limits for some nodes, as in `{"e1": 4}`. |
 | `report_every` | 5 | The time between a node's reports, and between the coordinator's rounds of orders. |
 | `missing_after` | 20 | How long a node may be silent before its copies stop counting. |
@@ -71,7 +72,8 @@ tells a fresh report from a stale one. `src/cluster.stet` runs them all on the s
 
 A copy is *known* if it's in the newest report of a node that isn't missing, and no order to delete
 it is outstanding. It's *confirmed* if that report was written after a surplus was noticed. A node can
-still fail just after it confirms. That's why `backups` is endangered at tick 201 above.
+still fail after it confirms, and its word stands until it's missing or reports again. That's why
+`backups` is endangered at tick 201 above.
 
 ## What's proved
 
@@ -80,43 +82,51 @@ These hold however messages are delayed, lost, repeated or reordered.
 - **Trimming.** A deletion is ordered only if enough confirmed copies remain, in enough racks, on other
   nodes that aren't retiring. No report from before the surplus was noticed confirms a copy. At most
   one copy of a block is trimmed in a round, and a further surplus has to be noticed and confirmed afresh.
+- **What a trim leaves.** However late the deletion is carried out, those copies stay on their disks
+  until a later trim counts enough again. The one exception is a node that the scenario wipes after it
+  wrote its report. Nothing but a trim or a wipe removes a copy.
 - **Known copies are real.** Each is on its node's disk, unless the node was wiped after it wrote the
   report, and no order that's on its way can delete it.
 - **Unfinished copies.** A download joins a node's inventory only when all of the block's chunks have
-  arrived, and a report lists just that inventory. Known copies come from reports alone.
+  arrived, and a report lists just that inventory. Known copies come from reports alone. A chunk is
+  sent only by a node that has a finished copy.
 - **Repair order.** Each repair that the coordinator starts is for a block with the fewest known copies,
   among those that can start. Once every node has reported or gone missing, a round leaves none that
-  could start.
-- **Transfer limits.** No node ever has more transfers than its limit, and it asks for, agrees to send
-  and takes chunks only for those.
-- **Failures.** A power cut loses a node's unfinished copies and keeps the rest, a wipe loses both, and
-  a disconnection neither. While a node is off or disconnected, it sends nothing and no message changes it.
+  could start. A transfer that's under way keeps its place only while it's needed and possible.
+- **Transfer limits.** No node ever has more transfers than its limit, and it asks for, sends and
+  takes chunks only for those.
+- **Failures.** Each failure and retirement happens at its tick, and there are no others. A power cut
+  loses a node's unfinished copies and keeps the rest, a wipe loses both, and a disconnection neither.
+  While a node is off or disconnected, it sends nothing and no message changes it.
+- **Missing nodes.** A check for silence marks just the nodes that have had no new report arrive for
+  `missing_after` ticks, and only a new report brings one back.
 
 The proofs stop in these places:
 
-- They count the remaining copies when a deletion is ordered, and not when it's carried out. By
-  either time a node that confirmed may have gone down or been wiped, which no coordinator could know.
-- They say what each failure does, and not that it happens at the scenario's tick, or that `retire`
-  reaches the coordinator.
-- They don't say that a repair ever finishes or a trim is ever carried out.
+- A copy that a trim relies on may be on a node that has gone down or been wiped since it confirmed. So
+  a trim can endanger a block, and can even delete its last copy. NOTES.md says when.
+- They don't say that a repair ever finishes or a trim is ever carried out, or that the coordinator
+  checks for silence in every tick and runs its rounds on time.
 - They cover calls that return. Indexes and arithmetic that the compiler can't prove safe, and the
   `require` lines in `survey` and the timeline, are checked at run time.
 
-The claims that span the network are in `src/cluster.stet`, and their terms in `src/*_rules.stet`.
+The claims that span the network are in `src/cluster.stet`, and their terms in `src/*_rules.stet` and
+`src/trim_history.stet`.
 
 ## What's only tested
 
 These are tested, mostly by auditing every tick of generated runs with failures and lost, late and
 repeated messages (`src/*audit.tests`):
 
-- that when a deletion is carried out, enough other copies are on the disks of nodes that weren't
-  retiring when it was ordered. A copy that was just wiped is excused only if its node really held it
-  and reported it after the surplus was noticed.
-- that each failure and retirement happens at its tick, and that no disk changes without a line in the log
+- that a trim relies on a wiped copy only while the news of that may still be on its way
+- that a silent node goes missing on time, and that no disk changes without a line in the log
 - that once failures stop, blocks are repaired, extras are trimmed and retiring nodes are emptied
 - which block, source, target or surplus copy is chosen when several would do
 - the timeline, the network's delays and losses, reading a scenario, the output, the exit codes, and
   that a seed repeats its run
 
 Run time grows with blocks times rounds. 100 nodes with 20,000 blocks take about a second for 1,200
-ticks, and with 100,000 blocks about 25 seconds for 3,000.
+ticks, and with 100,000 blocks about 25 seconds for 3,000. It also grows with blocks times nodes, so
+4,000 nodes with 80,000 blocks take about 8 seconds for 200 ticks. A block with hundreds of copies is
+slow to trim, about 4 seconds for 800 over 200 ticks. Each report on its way holds a whole inventory, so
+memory grows with copies times delay.

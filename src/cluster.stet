@@ -12,8 +12,8 @@ import ./placement { BlockId, NodeId, meets }
 import ./scenario { Action, Scenario, is_in_order }
 import ./transfer_rules { are_chunks_allowed, message_fits, node_fits }
 import ./trim_rules {
-  counted_copies_remain, only_trims_delete, is_harmless, is_in_sequence, is_unheard_of,
-  known_copies_are_real, round_named,
+  counted_copies_remain, is_harmless, is_in_sequence, is_unheard_of, known_copies_are_real,
+  only_trims_delete, round_named,
 }
 
 pub data Machine { node: Node, is_powered: Bool = true, is_connected: Bool = true }
@@ -121,7 +121,7 @@ pub fn Cluster.new(take scenario: Scenario) -> Cluster {
 pub fn Cluster.is_over(self) -> Bool { @now >= @scenario.ticks }
 
 pub fn Cluster.step(edit self) -> Step {
-  // None is late, either.
+  // Every incident of this tick has happened by its end, and no later one.
   claim result.at == old @now and @now == old @now + 1
   claim if is_in_order(@scenario.incidents) {
     every index, incident in @scenario.incidents {

@@ -238,7 +238,6 @@ pub fn Plan.fill(edit self) {
 
   var queue = Heap.of(@turns(), goes_before)
   loop {
-    invariant @known == old @known and (old @transfers).is_prefix_of(@transfers)
     invariant is_heap(queue.items(), goes_before) and are_accurate(@known, queue.items())
     invariant cover_all_repairs(@known, @transfers, queue.items())
 

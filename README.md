@@ -84,7 +84,7 @@ These hold however messages are delayed, lost, repeated or reordered.
   one copy of a block is trimmed in a round, and a further surplus has to be noticed and confirmed afresh.
 - **What a trim leaves.** However late the deletion is carried out, those copies stay on their disks
   until a later trim counts enough again. The one exception is a node that the scenario wipes after it
-  wrote its report. Nothing but a trim or a wipe removes a copy.
+  wrote its report. A block that was never trimmed loses a copy only to a wipe.
 - **Known copies are real.** Each is on its node's disk, unless the node was wiped after it wrote the
   report, and no order that's on its way can delete it.
 - **Unfinished copies.** A download joins a node's inventory only when all of the block's chunks have
@@ -95,9 +95,10 @@ These hold however messages are delayed, lost, repeated or reordered.
   could start. A transfer that's under way keeps its place only while it's needed and possible.
 - **Transfer limits.** No node ever has more transfers than its limit, and it asks for, sends and
   takes chunks only for those.
-- **Failures.** Each failure and retirement happens at its tick, and there are no others. A power cut
-  loses a node's unfinished copies and keeps the rest, a wipe loses both, and a disconnection neither.
-  While a node is off or disconnected, it sends nothing and no message changes it.
+- **Failures.** Each failure and retirement happens at its tick, and no node is off, disconnected or
+  retiring without one. A power cut loses a node's unfinished copies and keeps the rest, a wipe loses
+  both, and a disconnection neither. While a node is off or disconnected, it sends nothing and no message
+  changes it.
 - **Missing nodes.** A check for silence marks just the nodes that have had no new report arrive for
   `missing_after` ticks, and only a new report brings one back.
 
@@ -107,6 +108,8 @@ The proofs stop in these places:
   a trim can endanger a block, and can even delete its last copy. NOTES.md says when.
 - They don't say that a repair ever finishes or a trim is ever carried out, or that the coordinator
   checks for silence in every tick and runs its rounds on time.
+- The claims on what may be sent, or may change a disk, cover the parts of a tick. They take it that the
+  few lines of `step` and `exchange_messages` only call those parts.
 - They cover calls that return. Indexes and arithmetic that the compiler can't prove safe, and the
   `require` lines in `survey` and the timeline, are checked at run time.
 

@@ -2,25 +2,7 @@
 
 ## Open questions about the spec
 
-- **How fresh must a "confirmed" copy be?** Reports are delayed, so a node may be dead while its
-  last report still stands. We take the safer reading: for trimming, a copy is confirmed only by a
-  report that its node wrote after the coordinator noticed the surplus. A node can still fail between
-  that report and the deletion. If all that confirmed are wiped by then, the trim deletes the last copy,
-  which no coordinator could always prevent. Otherwise the block is repaired once a copy can be reached.
-- **Should a confirmation expire before its node is missing?** It doesn't. While a trim waits for one
-  slow node, another that has confirmed may die, and is still relied on for up to `missing_after` ticks.
-  Asking that each has reported lately would shorten that, and slow trimming on a lossy network.
-- **May a block that's already short of racks be trimmed?** We say no, even if the extra copy shares
-  a rack with another. So a retiring node isn't emptied while too few other nodes or racks are up.
-- **Is a copy in a rack that already has one a repair?** We say yes, while the block is short of
-  copies and no node in a new rack is free. It's trimmed once the block has been spread out. This
-  makes more copies than waiting would, and gets a block away from its last copy sooner.
-- **Does a transfer limit cover sending, receiving or both?** We count both against one limit.
-- **Have failures stopped while the network keeps making healthy nodes seem missing?** We say no, so
-  rule 5 needs each node's reports to arrive less than `missing_after` apart. On a worse network, extras
-  may keep being made and trimmed, and repairs and retirements may take many times as long. A canceled
-  copy often starts again on another target, and a chunk that arrives after the cancel is dropped.
-  Preferring the target that has the most chunks should help, but reports would have to list them.
+None.
 
 ## Rules that must always hold
 
@@ -28,9 +10,10 @@
    late, repeated or out of order the messages are.
 2. An unfinished copy never counts as a copy.
 3. Among repairs that can start, the block with the fewest known copies goes first.
-4. No node takes part in more transfers at once than its limit.
+4. No node takes part in more transfers at once than its limit, which covers both sending and receiving.
 5. Once failures stop, every block that still has a reachable copy gets back to its required copies
    and racks, extras are removed and retiring nodes are emptied, if enough nodes and racks are left.
+   This is required only where each node's reports arrive less than `missing_after` apart.
 6. The timeline shows what was really on the nodes, and not what the coordinator believed.
 7. The same scenario and seed always give the same run.
 
@@ -45,6 +28,12 @@
   then the one in the fewest racks, and then the first in the scenario.
 - A copy is read from the least busy holder. It's written to a new rack if one has a free node, and
   then to the node with the fewest blocks. Disks never fill up.
+- A copy in a rack that already has one is a repair, while the block is short of copies and no node
+  in a new rack is free. The extra is trimmed once the block has been spread out.
+- A copy is confirmed only by a report that its node wrote after the coordinator noticed the surplus.
+  A node can still fail just after it confirms, and a trim can then delete even a last copy.
+- A block that's short of racks isn't trimmed, even if the extra copy shares a rack with another. So a
+  retiring node isn't emptied while too few other nodes or racks are up.
 - A trim takes a retiring node's copy first, then one from the block's most crowded rack, and then the
   one on the node with the most blocks. Copies are never moved just to balance the nodes.
 - A retiring node's copies count as known when ranking repairs, and as real on the timeline. So

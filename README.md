@@ -48,7 +48,7 @@ It's a JSON object, like [the example](examples/rack-outage.json). Times are in 
 | `blocks` | | Each has a `name`, and `on`, the nodes that it starts on. It may have a `size` in chunks (1), and required `copies` (3) and `racks` (2, or 1 for a single copy). |
 | `events` | none | Each has `at`, an `action`, and either a `node` or a `rack`. |
 | `ticks` | | How long to run. |
-| `transfer_limit` | 2 | How many transfers a node takes part in at once. Each asks for one chunk a tick. |
+| `transfer_limit` | 2 | How many transfers a node takes part in at once, sending or receiving. Each asks for one chunk a tick. |
 | `transfer_limits` | none | Other limits for some nodes, as in `{"e1": 4}`. |
 | `report_every` | 5 | The time between a node's reports, and between the coordinator's rounds of orders. |
 | `missing_after` | 20 | How long a node may be silent before its copies stop counting. |
@@ -74,6 +74,10 @@ A copy is *known* if it's in the newest report of a node that isn't missing, and
 it is outstanding. It's *confirmed* if that report was written after a surplus was noticed. A node can
 still fail after it confirms, and its word stands until it's missing or reports again. That's why
 `backups` is endangered at tick 201 above.
+
+The cluster is only sure to settle where each node's reports arrive less than `missing_after` apart. On a
+lossier network, healthy nodes keep seeming missing, so repairs start over and extras keep being made
+and trimmed. The cure is a higher `missing_after`.
 
 ## What's proved
 
@@ -105,7 +109,7 @@ These hold however messages are delayed, lost, repeated or reordered.
 The proofs stop in these places:
 
 - A copy that a trim relies on may be on a node that has gone down or been wiped since it confirmed. So
-  a trim can endanger a block, and can even delete its last copy. NOTES.md says when.
+  a trim can endanger a block, and deletes its last copy if all the others have just been wiped.
 - They don't say that a repair ever finishes or a trim is ever carried out, or that the coordinator
   checks for silence in every tick and runs its rounds on time.
 - The claims on what may be sent, or may change a disk, cover the parts of a tick. They take it that the

@@ -21,9 +21,9 @@ pub fn Audit.step(edit self, edit cluster: Cluster) {
   before = cluster
   step = cluster.step()
   check_failures(before, cluster, step)
-  @trims.check(before, cluster, step)
-  check_requests(before, cluster)
   @check_standing(before, cluster, step)
+  @trims.check(before, cluster, step, @heard_at)
+  check_requests(before, cluster)
   @note_chunks(before, cluster, step)
   for event in step.events {
     match event {

@@ -12,8 +12,8 @@ import ./placement { BlockId, NodeId, meets }
 import ./scenario { Action, Scenario, is_in_order }
 import ./transfer_rules { are_chunks_allowed, message_fits, node_fits }
 import ./trim_rules {
-  counted_copies_remain, is_harmless, is_in_sequence, is_unheard_of, known_copies_are_real,
-  only_trims_delete, round_named,
+  are_heard_at, counted_copies_remain, is_harmless, is_in_sequence, is_unheard_of,
+  known_copies_are_real, only_trims_delete, round_named,
 }
 
 pub data Machine { node: Node, is_powered: Bool = true, is_connected: Bool = true }
@@ -47,6 +47,13 @@ pub type Cluster {
   claim every sent in @network.in_flight.items() { is_in_sequence(@network, sent.message) }
   claim every sent in @network.in_flight.items() {
     is_harmless(@machines, @coordinator.peers, sent.message)
+  }
+
+  // Whether a node is quiet goes by the scenario's interval, and by when its reports really
+  // arrived.
+  claim @coordinator.report_every == @scenario.report_every
+  claim every method {
+    are_heard_at(old @now, (old @coordinator).peers, @coordinator.peers)
   }
 
   // However late a deletion is carried out, the copies that were to remain are still there.
@@ -112,7 +119,7 @@ pub fn Cluster.new(take scenario: Scenario) -> Cluster {
 
   Cluster {
     machines: List.filled_by(held.size, id => Machine { node: Node.new(id, held[id]) }),
-    coordinator: Coordinator.new(scenario.layout, scenario.missing_after),
+    coordinator: Coordinator.new(scenario.layout, scenario.report_every, scenario.missing_after),
     network: Network.new(scenario.network, scenario.seed),
     scenario,
   }
@@ -242,14 +249,14 @@ fn Cluster.send_orders(edit self, edit step: Step) {
       or is_unheard_of(since, old @machines, (old @coordinator).peers, old @network)
   }
 
-  // Each deletion that's sent leaves enough confirmed copies and racks.
+  // Each deletion that's sent leaves enough confirmed copies and racks, on nodes that aren't quiet.
   claim every sent in @network.in_flight.items() {
     if sent.message is :orders(node, orders) and not (old @network).carries(sent.message) {
-      every block in orders.deletions { can_lose(old @coordinator, block, node) }
+      every block in orders.deletions { can_lose(old @coordinator, block, node, @now) }
     }
   }
 
-  outcome = @coordinator.run_round()
+  outcome = @coordinator.run_round(@now)
   for decision in outcome.decisions { step.events.push(:decided(decision)) }
   for node, orders in outcome.orders { @network.send(@now, :orders(node, orders)) }
 }

@@ -148,11 +148,11 @@ test "a copy that's lost just as another is trimmed is made again" {
 }
 
 // Audits every tick of a storm, and then mends the network and lets the cluster settle.
-fn weather(seed: Int) -> Audit {
-  var cluster = Cluster.new(storm(seed)), audit = Audit.new()
+fn weather(stormy: Scenario) -> Audit {
+  var cluster = Cluster.new(stormy), audit = Audit.new()
   while not cluster.is_over() { audit.step(edit cluster) }
 
-  cluster.network = Network.new(Conditions {}, seed)
+  cluster.network = Network.new(Conditions {}, stormy.seed)
   for _ in 0..300 { audit.step(edit cluster) }
   check_settled(cluster)
   audit
@@ -160,7 +160,15 @@ fn weather(seed: Int) -> Audit {
 
 test "every rule holds through a storm, and the cluster settles after it" (seed: Int) {
   set_time_limit(120s)
-  _ = weather(seed)
+  _ = weather(storm(seed))
+}
+
+type Patience = Int where 20 <= it <= 120
+
+// Nodes are quiet here for long before they're missing.
+test "every rule holds through a storm when missing_after is high" (seed: Int, patience: Patience) {
+  set_time_limit(120s)
+  _ = weather(Scenario { ..storm(seed), missing_after: patience })
 }
 
 type Delay = Int where 1 <= it <= 30
@@ -179,10 +187,12 @@ test "the cluster settles on a network that stays slow" (seed: Int, delay: Delay
 }
 
 // The audit once took a finished copy for an unfinished one in this storm.
-test "every rule holds when chunks are on their way as a transfer restarts" { _ = weather(319) }
+test "every rule holds when chunks are on their way as a transfer restarts" {
+  _ = weather(storm(319))
+}
 
 test "storms give the coordinator plenty to repair and to trim" {
-  audits = List.filled_by(20, seed => weather(seed))
+  audits = List.filled_by(20, seed => weather(storm(seed)))
   expect audits.sum(audit => audit.repairs) > 50 and audits.sum(audit => audit.deletions) > 50
 }
 

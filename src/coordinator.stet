@@ -7,7 +7,7 @@ import ./placement { BlockId, NodeId, Positive, meets }
 import ./repair { Plan, can_start, is_most_urgent, is_whole }
 import ./survey { reported_copies, survey }
 import ./transfer_rules { is_full_size }
-import ./trim { Deletion, Trimmer, confirmed_elsewhere, has_surplus }
+import ./trim { Deletion, Timing, Trimmer, confirmed_elsewhere, has_surplus }
 import ./trim_history { Trims, are_upheld, with_trims }
 
 pub type Decision =
@@ -18,6 +18,7 @@ pub type Decision =
 
 pub type Coordinator {
   pub readonly layout: Layout,
+  pub readonly report_every: Positive,
   missing_after: Positive,
   pub readonly peers: List<Peer>,
   pub readonly round: Round = 0,
@@ -28,16 +29,22 @@ pub type Coordinator {
   claim are_upheld(@latest_trims, @layout, @peers)
   claim every method except [run_round] { identical(@latest_trims, old @latest_trims) }
   claim every transfer in @transfers { is_full_size(@layout, transfer.block, transfer.chunks) }
-  claim every method { identical(@layout, old @layout) }
+  claim every method {
+    identical(@layout, old @layout) and @report_every == old @report_every
+  }
 
   // Rounds are counted, repairs are started and surpluses are noticed only by `run_round`.
   claim every method except [run_round] {
     @round == old @round and @transfers == old @transfers and identical(@trimmer, old @trimmer)
   }
 
-pub fn Coordinator.new(take layout: Layout, missing_after: Positive) -> Coordinator {
+pub fn Coordinator.new(
+  take layout: Layout,
+  report_every: Positive,
+  missing_after: Positive,
+) -> Coordinator {
   peers = layout.nodes.map(_ => Peer.new())
-  Coordinator { layout, missing_after, peers, trimmer: Trimmer.new() }
+  Coordinator { layout, report_every, missing_after, peers, trimmer: Trimmer.new() }
 }
 
 // Returns true if the report is from a node that was missing.
@@ -70,11 +77,12 @@ pub fn Coordinator.retire(edit self, node: NodeId) { @peers[node].retire() }
 // `orders` has an item for each node.
 pub data Outcome { orders: List<Orders>, decisions: List<Decision> }
 
-pub spec fn can_lose(before: Coordinator, block: BlockId, node: NodeId) -> Bool {
+pub spec fn can_lose(before: Coordinator, block: BlockId, node: NodeId, now: Tick) -> Bool {
   if block >= before.layout.blocks.size { return false }
   noticed = before.trimmer.noticed_in.get(block) else return false
   copies = reported_copies(before.layout, before.peers, block, before.peers.size)
-  meets(confirmed_elsewhere(copies, node, noticed), before.layout.blocks[block].need)
+  timing = Timing { now, report_every: before.report_every }
+  meets(confirmed_elsewhere(copies, node, noticed, timing), before.layout.blocks[block].need)
 }
 
 // No report is forgotten, and no deletion that's outstanding.
@@ -84,6 +92,7 @@ spec fn only_adds_deletions(before: [Peer], after: [Peer], round: Round) -> Bool
     identical(now.blocks, was.blocks)
       and now.sequence == was.sequence
       and now.obeyed == was.obeyed
+      and now.heard_at == was.heard_at
       and now.is_retiring == was.is_retiring
       and every block: BlockId {
         now.deleting.get(block) == was.deleting.get(block) or now.deleting.get(block) == round
@@ -91,7 +100,7 @@ spec fn only_adds_deletions(before: [Peer], after: [Peer], round: Round) -> Bool
   }
 }
 
-pub fn Coordinator.run_round(edit self) -> Outcome {
+pub fn Coordinator.run_round(edit self, now: Tick) -> Outcome {
   claim result.orders.size == @peers.size
   claim @round == old @round + 1 and every orders in result.orders { orders.round == @round }
   claim only_adds_deletions(old @peers, @peers, @round)
@@ -121,7 +130,7 @@ pub fn Coordinator.run_round(edit self) -> Outcome {
   // A deletion leaves enough confirmed copies and racks, and its copy stops counting at once.
   claim every node, orders in result.orders {
     every block in orders.deletions {
-      can_lose(old self, block, node) and @peers[node].deleting.get(block) == orders.round
+      can_lose(old self, block, node, now) and @peers[node].deleting.get(block) == orders.round
     }
   }
 
@@ -140,7 +149,9 @@ pub fn Coordinator.run_round(edit self) -> Outcome {
   // A block's latest trim is never forgotten, and a new one goes by the reports as they stood.
   claim every block, _ in old @latest_trims { @latest_trims.has(block) }
   claim every block, trim in @latest_trims {
-    identical((old @latest_trims).get(block), some(trim)) or identical(trim.peers, old @peers)
+    identical((old @latest_trims).get(block), some(trim))
+      or (identical(trim.peers, old @peers)
+        and trim.timing == Timing { now, report_every: @report_every })
   }
 
   // No two nodes are told to delete the same block, each relying on the other's copy.
@@ -158,9 +169,10 @@ pub fn Coordinator.run_round(edit self) -> Outcome {
   if is_ready { schedule(edit plan, @transfers, edit decisions) }
   @transfers = plan.transfers
 
-  deletions = @trimmer.decide(plan.known, @round)
+  timing = Timing { now, report_every: @report_every }
+  deletions = @trimmer.decide(plan.known, @round, timing)
   @latest_trims =
-    proof_only(with_trims(@latest_trims, deletions, (old @trimmer).noticed_in, @peers))
+    proof_only(with_trims(@latest_trims, deletions, (old @trimmer).noticed_in, timing, @peers))
   expect_deletions(edit @peers, deletions, @round)
   for deletion in deletions { decisions.push(:trimmed(deletion)) }
 

@@ -8,7 +8,7 @@ fn four_nodes() -> Coordinator {
     blocks: [BlockSpec { name: "b", chunks: 1, need: Need { copies: 2, racks: 2 } }],
   }
 
-  Coordinator.new(layout, 10)
+  Coordinator.new(layout, report_every: 5, missing_after: 10)
 }
 
 // Delivers reports that were written after the latest orders arrived.
@@ -27,10 +27,10 @@ fn transfer(source: NodeId, target: NodeId) -> Transfer {
 test "nothing is repaired until every node has reported or gone missing" {
   var coordinator = four_nodes()
   coordinator.hear_from(1, holders: [0], empty: [2, 3])
-  expect coordinator.check_silence(9).is_empty() and coordinator.run_round().decisions.is_empty()
+  expect coordinator.check_silence(9).is_empty() and coordinator.run_round(9).decisions.is_empty()
 
   expect coordinator.check_silence(10) == [1]
-  outcome = coordinator.run_round()
+  outcome = coordinator.run_round(10)
   expect outcome.decisions == [:started(transfer(0, 2), 1)]
   expect outcome.orders.map(orders => orders.transfers.size) == [1, 0, 1, 0]
 }
@@ -38,12 +38,12 @@ test "nothing is repaired until every node has reported or gone missing" {
 test "a transfer is ordered in every round until its target reports the copy" {
   var coordinator = four_nodes()
   coordinator.hear_from(0, holders: [0], empty: [1, 2, 3])
-  _ = coordinator.run_round()
-  again = coordinator.run_round()
+  _ = coordinator.run_round(0)
+  again = coordinator.run_round(0)
   expect again.decisions.is_empty() and again.orders[1].transfers == [transfer(0, 1)]
 
   coordinator.hear_from(2, holders: [1], empty: [])
-  done = coordinator.run_round()
+  done = coordinator.run_round(2)
   expect done.decisions == [:finished(transfer(0, 1))]
   expect done.orders.all(orders => orders.transfers.is_empty())
 }
@@ -51,10 +51,10 @@ test "a transfer is ordered in every round until its target reports the copy" {
 test "a transfer whose target goes missing starts again elsewhere" {
   var coordinator = four_nodes()
   coordinator.hear_from(0, holders: [0], empty: [1, 2, 3])
-  _ = coordinator.run_round()
+  _ = coordinator.run_round(0)
   coordinator.hear_from(9, holders: [0], empty: [2, 3])
   expect coordinator.check_silence(10) == [1]
-  expect coordinator.run_round().decisions
+  expect coordinator.run_round(10).decisions
     == [:canceled(transfer(0, 1)), :started(transfer(0, 2), 1)]
 }
 
@@ -62,9 +62,9 @@ test "a repair is canceled when the missing copy returns" {
   var coordinator = four_nodes()
   coordinator.hear_from(9, holders: [0], empty: [2, 3])
   expect coordinator.check_silence(10) == [1]
-  _ = coordinator.run_round()
+  _ = coordinator.run_round(10)
   expect coordinator.hear(Report { node: 1, sequence: 1, obeyed: 0, blocks: Set.of([0]) }, 11)
-  expect coordinator.run_round().decisions == [:canceled(transfer(0, 2))]
+  expect coordinator.run_round(11).decisions == [:canceled(transfer(0, 2))]
 }
 
 test "a repeat of an old report doesn't bring a missing node back" {
@@ -79,11 +79,11 @@ test "a retiring node's copy is known, and is replaced all the same" {
   var coordinator = four_nodes()
   coordinator.hear_from(0, holders: [0, 1], empty: [2, 3])
   coordinator.retire(0)
-  expect coordinator.run_round().decisions == [:started(transfer(0, 2), 2)]
+  expect coordinator.run_round(0).decisions == [:started(transfer(0, 2), 2)]
 }
 
-fn Coordinator.next_trims(edit self) -> List<NodeId> {
-  orders = @run_round().orders
+fn Coordinator.next_trims(edit self, now: Tick) -> List<NodeId> {
+  orders = @run_round(now).orders
   List.filled_by(4, node => NodeId(node)).filter(node => orders[node].deletions == [0])
 }
 
@@ -91,9 +91,9 @@ fn Coordinator.next_trims(edit self) -> List<NodeId> {
 fn while_trimming() -> Coordinator {
   var coordinator = four_nodes()
   coordinator.hear_from(0, holders: [0, 1, 2], empty: [3])
-  expect coordinator.next_trims().is_empty()
+  expect coordinator.next_trims(0).is_empty()
   coordinator.hear_from(1, holders: [0, 1, 2], empty: [3])
-  expect coordinator.next_trims() == [0]
+  expect coordinator.next_trims(1) == [0]
   coordinator
 }
 
@@ -102,27 +102,27 @@ test "a copy that's being deleted doesn't count, though a late report lists it" 
   for now in 2..6 {
     _ = coordinator.hear(Report { node: 0, sequence: now + 1, obeyed: 1, blocks: Set.of([0]) }, now)
     coordinator.hear_from(now, holders: [1, 2], empty: [3])
-    expect coordinator.next_trims().is_empty()
+    expect coordinator.next_trims(now).is_empty()
   }
 
   coordinator.hear_from(6, holders: [1], empty: [2])
-  expect coordinator.run_round().decisions == [:started(transfer(1, 2), 1)]
+  expect coordinator.run_round(6).decisions == [:started(transfer(1, 2), 1)]
 }
 
 test "a deletion that was lost is decided again" {
   var coordinator = while_trimming()
-  expect coordinator.next_trims().is_empty()
+  expect coordinator.next_trims(1).is_empty()
   coordinator.hear_from(2, holders: [0, 1, 2], empty: [3])
-  expect coordinator.next_trims().is_empty()
+  expect coordinator.next_trims(2).is_empty()
   coordinator.hear_from(3, holders: [0, 1, 2], empty: [3])
-  expect coordinator.next_trims() == [0]
+  expect coordinator.next_trims(3) == [0]
 }
 
 test "a lost deletion isn't repeated once its copy has become the last" {
   var coordinator = while_trimming()
-  expect coordinator.next_trims().is_empty()
+  expect coordinator.next_trims(1).is_empty()
   coordinator.hear_from(2, holders: [0], empty: [1, 2, 3])
-  expect coordinator.run_round().decisions == [:started(transfer(0, 1), 1)]
+  expect coordinator.run_round(2).decisions == [:started(transfer(0, 1), 1)]
 }
 
 test "a node that returns as the others fall silent keeps its copy" {
@@ -131,6 +131,6 @@ test "a node that returns as the others fall silent keeps its copy" {
   for now in 1..20 {
     coordinator.hear_from(now, holders: [0], empty: [3])
     _ = coordinator.check_silence(now)
-    expect coordinator.next_trims().is_empty()
+    expect coordinator.next_trims(now).is_empty()
   }
 }

@@ -1,4 +1,5 @@
 // What the coordinator knows at the start of a round. Repairs and trims are decided from this.
+import ./layout { Tick }
 import ./messages { Round }
 import ./placement { Need, NodeId, Positive, RackId, Site }
 
@@ -15,7 +16,8 @@ pub data Host {
 pub data KnownCopy {
   site: Site,
   is_retiring: Bool,
-  as_of: Round,  // The report that listed it was written after this round's orders arrived.
+  as_of: Round,    // The report that listed it was written after this round's orders arrived.
+  heard_at: Tick,  // When that report arrived.
 }
 
 pub data Block { need: Need, chunks: Positive, copies: List<KnownCopy> }

@@ -2,32 +2,52 @@
 //
 // A node's last report may be from before it died. So a surplus is first only noticed, and a copy
 // is deleted once the ones that will remain have been reported again.
+import ./layout { Tick }
 import ./messages { Round }
 import ./picture { Block, KnownCopy, Picture }
-import ./placement { BlockId, NodeId, Site, meets }
+import ./placement { BlockId, Need, NodeId, Positive, Site, meets }
 
 pub data Deletion { block: BlockId, node: NodeId }
 
-// The copies that would remain: on other nodes that aren't retiring, and reported since that round.
-pub spec fn confirmed_elsewhere(copies: [KnownCopy], node: NodeId, since: Round) -> [Site] {
-  copies
-    .filter(held => held.site.node != node and not held.is_retiring and held.as_of >= since)
-    .map(held => held.site)
+// The time of a round, and how often each node should be heard from.
+pub data Timing { now: Tick, report_every: Positive }
+
+pub spec fn is_quiet(heard_at: Tick, timing: Timing) -> Bool {
+  timing.now - heard_at >= 4 * timing.report_every
 }
 
-fn can_spare(block: Block, node: NodeId, since: Round) -> Bool {
-  claim result == meets(confirmed_elsewhere(block.copies, node, since), block.need)
+// The copies that would remain: on other nodes that aren't retiring.
+pub spec fn staying_elsewhere(copies: [KnownCopy], node: NodeId) -> [Site] {
+  copies.filter(held => held.site.node != node and not held.is_retiring).map(held => held.site)
+}
 
-  others = block.copies.filter(held => {
-    held.site.node != node and not held.is_retiring and held.as_of >= since
-  })
+// Those of them that have been reported since that round, by nodes that aren't quiet.
+pub spec fn confirmed_elsewhere(
+  copies: [KnownCopy],
+  node: NodeId,
+  since: Round,
+  timing: Timing,
+) -> [Site] {
+  staying_elsewhere(
+    copies.filter(held => held.as_of >= since and not is_quiet(held.heard_at, timing)),
+    node,
+  )
+}
 
-  block.need.is_met_by(others.map(held => held.site))
+fn can_spare(copies: [KnownCopy], node: NodeId, need: Need) -> Bool {
+  claim result == meets(staying_elsewhere(copies, node), need)
+
+  others = copies.filter(held => held.site.node != node and not held.is_retiring)
+  need.is_met_by(others.map(held => held.site))
+}
+
+fn confirmed(block: Block, since: Round) -> List<KnownCopy> {
+  block.copies.filter(held => held.as_of >= since)
 }
 
 pub spec fn has_surplus(block: Block) -> Bool {
   any held in block.copies {
-    meets(confirmed_elsewhere(block.copies, held.site.node, 0), block.need)
+    meets(staying_elsewhere(block.copies, held.site.node), block.need)
   }
 }
 
@@ -38,7 +58,7 @@ fn surplus_copy(known: Picture, block: Block) -> NodeId? {
   claim (result is not none) == has_surplus(block)
 
   if block.copies.size <= block.need.copies { return none }
-  spare = block.copies.filter(held => can_spare(block, held.site.node, since: 0))
+  spare = block.copies.filter(held => can_spare(block.copies, held.site.node, block.need))
   chosen = try spare.max_by(held => {
     crowd = block.copies.count(other => other.site.rack == held.site.rack)
     (held.is_retiring, crowd, known.hosts[held.site.node].stored)
@@ -51,16 +71,21 @@ pub type Trimmer { pub readonly noticed_in: Map<BlockId, Round> = Map() }
 
 pub fn Trimmer.new() -> Trimmer { Trimmer {} }
 
-pub spec fn is_safe(known: Picture, noticed_in: Map<BlockId, Round>, deletion: Deletion) -> Bool {
+pub spec fn is_safe(
+  known: Picture,
+  noticed_in: Map<BlockId, Round>,
+  deletion: Deletion,
+  timing: Timing,
+) -> Bool {
   if deletion.block >= known.blocks.size { return false }
   block = known.blocks[deletion.block]
   since = noticed_in.get(deletion.block) else return false
-  meets(confirmed_elsewhere(block.copies, deletion.node, since), block.need)
+  meets(confirmed_elsewhere(block.copies, deletion.node, since, timing), block.need)
 }
 
 // A block loses at most one copy in a round, and a further surplus has to be confirmed afresh.
-pub fn Trimmer.decide(edit self, known: Picture, round: Round) -> List<Deletion> {
-  claim every deletion in result { is_safe(known, old @noticed_in, deletion) }
+pub fn Trimmer.decide(edit self, known: Picture, round: Round, timing: Timing) -> List<Deletion> {
+  claim every deletion in result { is_safe(known, old @noticed_in, deletion, timing) }
   claim every a in result {
     every b in result { a.block != b.block or a.node == b.node }
   }
@@ -89,13 +114,15 @@ pub fn Trimmer.decide(edit self, known: Picture, round: Round) -> List<Deletion>
   var deletions = List<Deletion>(), waiting = Map<BlockId, Round>()
   for id, block in known.blocks {
     invariant every deletion in deletions {
-      deletion.block < id and is_safe(known, @noticed_in, deletion)
+      deletion.block < id and is_safe(known, @noticed_in, deletion, timing)
     }
 
     node = surplus_copy(known, block) else continue
     match @noticed_in.get(id) {
       none => waiting[id] = round
-      some(since) if can_spare(block, node, since) => deletions.push(Deletion { block: id, node })
+      some(since) if can_spare(confirmed(block, since), node, block.need) => {
+        deletions.push(Deletion { block: id, node })
+      }
       some(since) => waiting[id] = since
     }
   }

@@ -19,11 +19,22 @@ pub type TrimAudit {
 
 pub fn TrimAudit.new() -> TrimAudit { TrimAudit {} }
 
-pub fn TrimAudit.check(edit self, before: Cluster, after: Cluster, step: Step) {
+// `heard_at` has the tick at which each node's newest report arrived.
+pub fn TrimAudit.check(
+  edit self,
+  before: Cluster,
+  after: Cluster,
+  step: Step,
+  heard_at: Map<NodeId, Tick>,
+) {
+  talking = heard_at.filter_map((node, at) => {
+    if step.at - at < 4 * after.scenario.report_every { some(node) } else { none }
+  })
+
   for event in step.events {
     match event {
       :deleted(block, node) => @check_deletion(after, block, node)
-      :decided(:trimmed(deletion)) => @check_order(after, deletion.block, deletion.node)
+      :decided(:trimmed(deletion)) => @check_order(after, deletion.block, deletion.node, talking)
       else => {}
     }
   }
@@ -62,7 +73,8 @@ fn staying_nodes(cluster: Cluster) -> List<NodeId> {
 // The copies that were really there after the surplus was noticed. Each is still on its disk, or
 // else was wiped after that, and too lately for the news to have spread.
 fn TrimAudit.confirmed(self, cluster: Cluster, block: BlockId, grounds: Grounds) -> List<NodeId> {
-  news_takes = cluster.scenario.missing_after + 2 * cluster.scenario.network.max_delay
+  trusted_for = min(cluster.scenario.missing_after, 4 * cluster.scenario.report_every)
+  news_takes = trusted_for + 2 * cluster.scenario.network.max_delay
   grounds.staying.filter(node => {
     seen_at = @seen_at.get((block, node)) else return false
     is_held = cluster.machines[node].node.blocks.has(block)
@@ -70,12 +82,19 @@ fn TrimAudit.confirmed(self, cluster: Cluster, block: BlockId, grounds: Grounds)
   })
 }
 
-fn TrimAudit.check_order(edit self, cluster: Cluster, block: BlockId, node: NodeId) {
+// `talking` has the nodes that aren't quiet.
+fn TrimAudit.check_order(
+  edit self,
+  cluster: Cluster,
+  block: BlockId,
+  node: NodeId,
+  talking: [NodeId],
+) {
   expect @noticed_at.has(block)
   grounds = Grounds { noticed_at: @noticed_at[block], staying: staying_nodes(cluster) }
   known = known_holders(cluster, block)
   left = @confirmed(cluster, block, grounds).filter(other => other != node and known.has(other))
-  expect is_enough(cluster, block, left)
+  expect is_enough(cluster, block, left.filter(other => talking.has(other)))
   @ordered[(block, node)] = grounds
 }
 

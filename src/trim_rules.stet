@@ -1,6 +1,6 @@
 // Why the coordinator can trim from reports alone, however late, repeated or out of order they are.
 import ./cluster { Machine }
-import ./layout { Layout }
+import ./layout { Layout, Tick }
 import ./network { Message, Network }
 import ./node { Node }
 import ./peer { Peer }
@@ -26,6 +26,14 @@ pub spec fn is_unheard_of(
   (every machine in machines { machine.node.obeyed < round })
     and (every peer in peers { peer.obeyed < round })
     and every sent in network.in_flight.items() { round_named(sent.message) < round }
+}
+
+// Each node is timed from the arrival of its newest report, and from nothing else.
+pub spec fn are_heard_at(now: Tick, before: [Peer], after: [Peer]) -> Bool {
+  after.size == before.size and every id, was in before {
+    after[id].sequence >= was.sequence
+      and after[id].heard_at == if after[id].sequence > was.sequence { now } else { was.heard_at }
+  }
 }
 
 // A report that names this round wouldn't make the coordinator count this copy.

@@ -7,7 +7,8 @@ None.
 ## Rules that must always hold
 
 1. Trimming never takes a block below its required number of confirmed copies or racks, however
-   late, repeated or out of order the messages are.
+   late, repeated or out of order the messages are. A trim is ordered only if those copies are on nodes
+   that aren't quiet, however high `missing_after` is.
 2. An unfinished copy never counts as a copy.
 3. Among repairs that can start, the block with the fewest known copies goes first.
 4. No node takes part in more transfers at once than its limit, which covers both sending and receiving.
@@ -16,6 +17,7 @@ None.
    This is required only where each node's reports arrive less than `missing_after` apart.
 6. The timeline shows what was really on the nodes, and not what the coordinator believed.
 7. The same scenario and seed always give the same run.
+8. Being quiet changes nothing in a run whose `missing_after` is at most four times its `report_every`.
 
 ## Other rules
 
@@ -32,10 +34,18 @@ None.
   in a new rack is free. The extra is trimmed once the block has been spread out.
 - A copy is confirmed only by a report that its node wrote after the coordinator noticed the surplus.
   A node can still fail just after it confirms, and a trim can then delete even a last copy.
+- A node is quiet once no new report from it has arrived for four times `report_every` ticks. A repeated
+  or overtaken report is no sign of life. A quiet node's copies aren't confirmed, whether for trimming
+  an extra or for emptying a retiring node. Its next new report ends that, and the surplus doesn't have
+  to be noticed afresh.
+- Being quiet changes nothing else. Until the node is missing its copies are known, so no repair starts
+  for them, and it may be a source or a target.
 - A block that's short of racks isn't trimmed, even if the extra copy shares a rack with another. So a
   retiring node isn't emptied while too few other nodes or racks are up.
 - A trim takes a retiring node's copy first, then one from the block's most crowded rack, and then the
-  one on the node with the most blocks. Copies are never moved just to balance the nodes.
+  one on the node with the most blocks. That copy may be on a quiet node. The trim waits until enough of
+  the others are confirmed, and isn't called back once it's ordered. Copies are never moved just to
+  balance the nodes.
 - A retiring node's copies count as known when ranking repairs, and as real on the timeline. So
   emptying a node waits behind real losses. Retirement can't be undone.
 - A wiped node keeps its name, its report count and the number of its latest orders.

@@ -71,13 +71,15 @@ earlier ones. A report names the latest orders that its node has obeyed, which i
 tells a fresh report from a stale one. `src/cluster.stet` runs them all on the simulated network.
 
 A copy is *known* if it's in the newest report of a node that isn't missing, and no order to delete
-it is outstanding. It's *confirmed* if that report was written after a surplus was noticed. A node can
-still fail after it confirms, and its word stands until it's missing or reports again. That's why
-`backups` is endangered at tick 201 above.
+it is outstanding. It's *confirmed* if that report was written after a surplus was noticed, and its node
+isn't *quiet*. A node is quiet once no new report from it has arrived for four times `report_every` ticks,
+however high `missing_after` is. A node can still fail after it confirms, and its word stands until it's
+quiet, is missing or reports again. That's why `backups` is endangered at tick 201 above.
 
 The cluster is only sure to settle where each node's reports arrive less than `missing_after` apart. On a
 lossier network, healthy nodes keep seeming missing, so repairs start over and extras keep being made
-and trimmed. The cure is a higher `missing_after`.
+and trimmed. The cure is a higher `missing_after`. Trims take longer where nodes are often quiet, since
+enough of a block's copies have to be confirmed in the same round.
 
 ## What's proved
 

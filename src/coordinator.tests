@@ -134,3 +134,25 @@ test "a node that returns as the others fall silent keeps its copy" {
     expect coordinator.next_trims(now).is_empty()
   }
 }
+
+test "a repeated or overtaken report doesn't end a node's quiet" {
+  var coordinator = Coordinator.new(four_nodes().layout, report_every: 5, missing_after: 200)
+  coordinator.hear_from(0, holders: [0, 1, 2], empty: [3])
+  expect coordinator.next_trims(0).is_empty()
+  report = Report { node: 2, sequence: 3, obeyed: 1, blocks: Set.of([0]) }
+  _ = coordinator.hear(report, 5)
+
+  coordinator.hear_from(24, holders: [0, 1], empty: [3])
+  _ = coordinator.hear(Report { ..report, sequence: each(2, 3) }, 24)
+  expect coordinator.run_round(25).decisions.is_empty()
+
+  coordinator.hear_from(29, holders: [2], empty: [])
+  expect coordinator.next_trims(30) == [0]
+}
+
+test "a quiet node is still a source and a target" {
+  var coordinator = Coordinator.new(four_nodes().layout, report_every: 5, missing_after: 200)
+  coordinator.hear_from(0, holders: [0], empty: [1, 2, 3])
+  expect coordinator.check_silence(100).is_empty()
+  expect coordinator.run_round(100).decisions == [:started(transfer(0, 1), 1)]
+}

@@ -1,7 +1,8 @@
 // Decides which surplus copies are deleted in a round.
 //
 // A node's last report may be from before it died. So a surplus is first only noticed, and a copy
-// is deleted once the ones that will remain have been reported again.
+// is deleted once the ones that will remain have been reported again. A node's word lapses when
+// it goes quiet, which may be long before it's missing.
 import ./layout { Tick }
 import ./messages { Round }
 import ./picture { Block, KnownCopy, Picture }
@@ -28,6 +29,10 @@ pub spec fn confirmed_elsewhere(
   since: Round,
   timing: Timing,
 ) -> [Site] {
+  claim every site in result {
+    any held in copies { held.site == site }
+  }
+
   staying_elsewhere(
     copies.filter(held => held.as_of >= since and not is_quiet(held.heard_at, timing)),
     node,
@@ -41,8 +46,14 @@ fn can_spare(copies: [KnownCopy], node: NodeId, need: Need) -> Bool {
   need.is_met_by(others.map(held => held.site))
 }
 
-fn confirmed(block: Block, since: Round) -> List<KnownCopy> {
-  block.copies.filter(held => held.as_of >= since)
+fn confirmed(block: Block, since: Round, timing: Timing) -> List<KnownCopy> {
+  claim result == block.copies
+    or any held in block.copies { held.as_of < since or is_quiet(held.heard_at, timing) }
+
+  // This divides, since four times a huge `report_every` would overflow.
+  block.copies.filter(
+    held => held.as_of >= since and (timing.now - held.heard_at) / 4 < timing.report_every
+  )
 }
 
 pub spec fn has_surplus(block: Block) -> Bool {
@@ -54,7 +65,10 @@ pub spec fn has_surplus(block: Block) -> Bool {
 // Picks a copy that the block could do without, if all of its known copies turn out to be there. It
 // prefers a retiring node, then the block's most crowded rack, and then the fullest node.
 fn surplus_copy(known: Picture, block: Block) -> NodeId? {
-  claim if result is some(node) { block.is_on(node) }
+  claim if result is some(node) {
+    block.is_on(node) and meets(staying_elsewhere(block.copies, node), block.need)
+  }
+
   claim (result is not none) == has_surplus(block)
 
   if block.copies.size <= block.need.copies { return none }
@@ -107,7 +121,7 @@ pub fn Trimmer.decide(edit self, known: Picture, round: Round, timing: Timing) -
 
   claim every id, block in known.blocks {
     if @noticed_in.has(id) and (old @noticed_in).get(id) is some(since) {
-      any held in block.copies { held.as_of < since }
+      any held in block.copies { held.as_of < since or is_quiet(held.heard_at, timing) }
     }
   }
 
@@ -120,7 +134,7 @@ pub fn Trimmer.decide(edit self, known: Picture, round: Round, timing: Timing) -
     node = surplus_copy(known, block) else continue
     match @noticed_in.get(id) {
       none => waiting[id] = round
-      some(since) if can_spare(confirmed(block, since), node, block.need) => {
+      some(since) if can_spare(confirmed(block, since, timing), node, block.need) => {
         deletions.push(Deletion { block: id, node })
       }
       some(since) => waiting[id] = since

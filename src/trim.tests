@@ -57,3 +57,24 @@ test "a surplus that comes back has to be confirmed again" {
     expect trimmer.decide(known, at + 1, at_start).is_empty()
   }
 }
+
+test "a quiet node's copy doesn't go toward the racks that a trim must leave" {
+  var known = in_racks([0, 0, 0, 1]), trimmer = Trimmer.new()
+  add_block(edit known, [0, 1, 2, 3], 2, 2)
+  expect trimmer.decide(known, 1, at_start).is_empty()
+
+  for node in 0..3 { known.blocks[0].copies[node].heard_at = 20 }
+  later = Timing { ..at_start, now: 20 }
+  expect trimmer.decide(known, 2, later).is_empty()
+
+  known.blocks[0].copies[3].heard_at = 1
+  expect trimmer.decide(known, 3, later) == [Deletion { block: 0, node: 0 }]
+}
+
+test "no node is quiet when four times report_every is more than any tick" {
+  var known = in_racks([0, 1]), trimmer = Trimmer.new()
+  add_block(edit known, [0, 1], 1, 1)
+  timing = Timing { now: Int.max_value(), report_every: Int.max_value() / 4 + 1 }
+  expect trimmer.decide(known, 1, timing).is_empty()
+  expect trimmer.decide(known, 2, timing) == [Deletion { block: 0, node: 0 }]
+}

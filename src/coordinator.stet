@@ -7,7 +7,7 @@ import ./placement { BlockId, NodeId, Positive, meets }
 import ./repair { Plan, can_start, is_most_urgent, is_whole }
 import ./survey { reported_copies, survey }
 import ./transfer_rules { is_full_size }
-import ./trim { Deletion, Timing, Trimmer, confirmed_elsewhere, has_surplus }
+import ./trim { Deletion, Timing, Trimmer, confirmed_elsewhere, has_surplus, is_quiet }
 import ./trim_history { Trims, are_upheld, with_trims }
 
 pub type Decision =
@@ -62,6 +62,14 @@ pub fn Coordinator.check_silence(edit self, now: Tick) -> List<NodeId> {
   claim every node, was in old @peers {
     @peers[node].standing
       == if now - was.heard_at >= @missing_after { :missing } else { was.standing }
+  }
+
+  // Unless `missing_after` is high, a quiet node is missing too, so being quiet changes nothing.
+  claim if @missing_after <= 4 * @report_every {
+    every peer in @peers {
+      peer.standing is :missing
+        or not is_quiet(peer.heard_at, Timing { now, report_every: @report_every })
+    }
   }
 
   var missing = List<NodeId>()

@@ -46,14 +46,20 @@ fn can_spare(copies: [KnownCopy], node: NodeId, need: Need) -> Bool {
   need.is_met_by(others.map(held => held.site))
 }
 
-fn confirmed(block: Block, since: Round, timing: Timing) -> List<KnownCopy> {
-  claim result == block.copies
-    or any held in block.copies { held.as_of < since or is_quiet(held.heard_at, timing) }
+fn can_trim(block: Block, node: NodeId, since: Round, timing: Timing) -> Bool {
+  claim result == meets(confirmed_elsewhere(block.copies, node, since, timing), block.need)
+  claim if every held in block.copies {
+    held.as_of >= since and not is_quiet(held.heard_at, timing)
+  } {
+    result == meets(staying_elsewhere(block.copies, node), block.need)
+  }
 
   // This divides, since four times a huge `report_every` would overflow.
-  block.copies.filter(
-    held => held.as_of >= since and (timing.now - held.heard_at) / 4 < timing.report_every
-  )
+  confirmed = block.copies.filter(held => {
+    held.as_of >= since and (timing.now - held.heard_at) / 4 < timing.report_every
+  })
+
+  can_spare(confirmed, node, block.need)
 }
 
 pub spec fn has_surplus(block: Block) -> Bool {
@@ -125,16 +131,35 @@ pub fn Trimmer.decide(edit self, known: Picture, round: Round, timing: Timing) -
     }
   }
 
+  // Being quiet has no say in which copy goes, and its trim waits only until the others suffice.
+  claim every deletion in result {
+    surplus_copy(known, known.blocks[deletion.block]) == deletion.node
+  }
+
+  claim every id, block in known.blocks {
+    if @noticed_in.has(id) and surplus_copy(known, block) is some(node) {
+      not is_safe(known, old @noticed_in, Deletion { block: id, node }, timing)
+    }
+  }
+
   var deletions = List<Deletion>(), waiting = Map<BlockId, Round>()
   for id, block in known.blocks {
     invariant every deletion in deletions {
       deletion.block < id and is_safe(known, @noticed_in, deletion, timing)
     }
 
+    invariant every deletion in deletions { not waiting.has(deletion.block) }
+    invariant every earlier, _ in waiting {
+      earlier < id
+        and if surplus_copy(known, known.blocks[earlier]) is some(node) {
+          not is_safe(known, @noticed_in, Deletion { block: earlier, node }, timing)
+        }
+    }
+
     node = surplus_copy(known, block) else continue
     match @noticed_in.get(id) {
       none => waiting[id] = round
-      some(since) if can_spare(confirmed(block, since, timing), node, block.need) => {
+      some(since) if can_trim(block, node, since, timing) => {
         deletions.push(Deletion { block: id, node })
       }
       some(since) => waiting[id] = since

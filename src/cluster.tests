@@ -186,6 +186,20 @@ test "the cluster settles on a network that stays slow" (seed: Int, delay: Delay
   check_settled(cluster)
 }
 
+// Nodes are often quiet here, to the very end, but those that are up are never missing.
+test "the cluster settles on a network that stays lossy, when missing_after is high" (seed: Int) {
+  set_time_limit(120s)
+  stormy = storm(seed)
+  var cluster = Cluster.new(Scenario {
+    ..stormy,
+    missing_after: 100 * stormy.report_every,
+    network: Conditions { ..stormy.network, loss_percent: 60 },
+  })
+
+  cluster.run_until(5000)
+  check_settled(cluster)
+}
+
 // The audit once took a finished copy for an unfinished one in this storm.
 test "every rule holds when chunks are on their way as a transfer restarts" {
   _ = weather(storm(319))

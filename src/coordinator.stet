@@ -7,7 +7,7 @@ import ./placement { BlockId, NodeId, Positive, meets }
 import ./repair { Plan, can_start, is_most_urgent, is_whole }
 import ./survey { reported_copies, survey }
 import ./transfer_rules { is_full_size }
-import ./trim { Deletion, Timing, Trimmer, confirmed_elsewhere, has_surplus, is_quiet }
+import ./trim { Deletion, Trimmer, confirmed_elsewhere, has_surplus }
 import ./trim_history { Trims, are_upheld, with_trims }
 
 pub type Decision =
@@ -67,8 +67,7 @@ pub fn Coordinator.check_silence(edit self, now: Tick) -> List<NodeId> {
   // Unless `missing_after` is high, a quiet node is missing too, so being quiet changes nothing.
   claim if @missing_after <= 4 * @report_every {
     every peer in @peers {
-      peer.standing is :missing
-        or not is_quiet(peer.heard_at, Timing { now, report_every: @report_every })
+      peer.standing is :missing or not peer.is_quiet(now, @report_every)
     }
   }
 
@@ -85,12 +84,16 @@ pub fn Coordinator.retire(edit self, node: NodeId) { @peers[node].retire() }
 // `orders` has an item for each node.
 pub data Outcome { orders: List<Orders>, decisions: List<Decision> }
 
+spec fn Coordinator.who_is_quiet(self, now: Tick) -> [Bool] {
+  @peers.map(peer => now - peer.heard_at >= 4 * @report_every)
+}
+
 pub spec fn can_lose(before: Coordinator, block: BlockId, node: NodeId, now: Tick) -> Bool {
   if block >= before.layout.blocks.size { return false }
   noticed = before.trimmer.noticed_in.get(block) else return false
   copies = reported_copies(before.layout, before.peers, block, before.peers.size)
-  timing = Timing { now, report_every: before.report_every }
-  meets(confirmed_elsewhere(copies, node, noticed, timing), before.layout.blocks[block].need)
+  is_quiet = before.who_is_quiet(now)
+  meets(confirmed_elsewhere(copies, node, noticed, is_quiet), before.layout.blocks[block].need)
 }
 
 // No report is forgotten, and no deletion that's outstanding.
@@ -158,8 +161,7 @@ pub fn Coordinator.run_round(edit self, now: Tick) -> Outcome {
   claim every block, _ in old @latest_trims { @latest_trims.has(block) }
   claim every block, trim in @latest_trims {
     identical((old @latest_trims).get(block), some(trim))
-      or (identical(trim.peers, old @peers)
-        and trim.timing == Timing { now, report_every: @report_every })
+      or (identical(trim.peers, old @peers) and trim.is_quiet == (old self).who_is_quiet(now))
   }
 
   // No two nodes are told to delete the same block, each relying on the other's copy.
@@ -177,10 +179,11 @@ pub fn Coordinator.run_round(edit self, now: Tick) -> Outcome {
   if is_ready { schedule(edit plan, @transfers, edit decisions) }
   @transfers = plan.transfers
 
-  timing = Timing { now, report_every: @report_every }
-  deletions = @trimmer.decide(plan.known, @round, timing)
+  is_quiet = @peers.map(peer => peer.is_quiet(now, @report_every))
+  prove is_quiet == (old self).who_is_quiet(now)
+  deletions = @trimmer.decide(plan.known, @round, is_quiet)
   @latest_trims =
-    proof_only(with_trims(@latest_trims, deletions, (old @trimmer).noticed_in, timing, @peers))
+    proof_only(with_trims(@latest_trims, deletions, (old @trimmer).noticed_in, is_quiet, @peers))
   expect_deletions(edit @peers, deletions, @round)
   for deletion in deletions { decisions.push(:trimmed(deletion)) }
 

@@ -156,3 +156,13 @@ test "a quiet node is still a source and a target" {
   expect coordinator.check_silence(100).is_empty()
   expect coordinator.run_round(100).decisions == [:started(transfer(0, 1), 1)]
 }
+
+test "no node is quiet when four times report_every is more than any tick" {
+  last = Int.max_value()
+  var coordinator =
+    Coordinator.new(four_nodes().layout, report_every: last / 4 + 1, missing_after: last)
+  coordinator.hear_from(0, holders: [0, 1, 2], empty: [3])
+  expect coordinator.next_trims(0).is_empty()
+  coordinator.hear_from(1, holders: [0, 1, 2], empty: [3])
+  expect coordinator.next_trims(last) == [0]
+}

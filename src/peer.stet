@@ -75,6 +75,12 @@ pub fn Peer.check_silence(edit self, now: Tick, missing_after: Positive) -> Bool
   true
 }
 
+pub fn Peer.is_quiet(self, now: Tick, report_every: Positive) -> Bool {
+  claim result == (now - @heard_at >= 4 * report_every)
+
+  (now - @heard_at) / 4 >= report_every  // Four times a huge `report_every` would overflow.
+}
+
 pub fn Peer.retire(edit self) { @is_retiring = true }
 
 pub fn Peer.expect_deletion(edit self, block: BlockId, round: Round) { @deleting[block] = round }

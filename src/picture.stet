@@ -1,5 +1,4 @@
 // What the coordinator knows at the start of a round. Repairs and trims are decided from this.
-import ./layout { Tick }
 import ./messages { Round }
 import ./placement { Need, NodeId, Positive, RackId, Site }
 
@@ -16,8 +15,7 @@ pub data Host {
 pub data KnownCopy {
   site: Site,
   is_retiring: Bool,
-  as_of: Round,    // The report that listed it was written after this round's orders arrived.
-  heard_at: Tick,  // When that report arrived.
+  as_of: Round,  // The report that listed it was written after this round's orders arrived.
 }
 
 pub data Block { need: Need, chunks: Positive, copies: List<KnownCopy> }

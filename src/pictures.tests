@@ -19,7 +19,6 @@ pub fn add_block(edit known: Picture, on: [NodeId], copies: Positive, racks: Pos
     site: Site { node, rack: known.hosts[node].rack },
     is_retiring: known.hosts[node].is_retiring,
     as_of: 1,
-    heard_at: 0,
   })
 
   known.blocks.push(Block { need: Need { copies, racks }, chunks: 1, copies: held })

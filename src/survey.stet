@@ -34,9 +34,7 @@ pub spec fn reported_copies(
   is_counted = peer.standing is :present and peer.blocks.has(block) and not peer.deleting.has(block)
   if not is_counted { return earlier }
   site = Site { node, rack: layout.nodes[node].rack }
-  earlier + [
-    KnownCopy { site, is_retiring: peer.is_retiring, as_of: peer.obeyed, heard_at: peer.heard_at },
-  ]
+  earlier + [KnownCopy { site, is_retiring: peer.is_retiring, as_of: peer.obeyed }]
 }
 
 pub fn survey(layout: Layout, peers: [Peer]) -> Picture {
@@ -69,7 +67,6 @@ pub fn survey(layout: Layout, peers: [Peer]) -> Picture {
       site,
       is_retiring: peer.is_retiring,
       as_of: peer.obeyed,
-      heard_at: peer.heard_at,
     })
   }
 

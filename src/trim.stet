@@ -3,18 +3,15 @@
 // A node's last report may be from before it died. So a surplus is first only noticed, and a copy
 // is deleted once the ones that will remain have been reported again. A node's word lapses when
 // it goes quiet, which may be long before it's missing.
-import ./layout { Tick }
 import ./messages { Round }
 import ./picture { Block, KnownCopy, Picture }
-import ./placement { BlockId, Need, NodeId, Positive, Site, meets }
+import ./placement { BlockId, Need, NodeId, Site, meets }
 
 pub data Deletion { block: BlockId, node: NodeId }
 
-// The time of a round, and how often each node should be heard from.
-pub data Timing { now: Tick, report_every: Positive }
-
-pub spec fn is_quiet(heard_at: Tick, timing: Timing) -> Bool {
-  timing.now - heard_at >= 4 * timing.report_every
+// `is_quiet` has an item for each node.
+spec fn is_confirmed(held: KnownCopy, since: Round, is_quiet: [Bool]) -> Bool {
+  held.as_of >= since and is_quiet.get(held.site.node) == false
 }
 
 // The copies that would remain: on other nodes that aren't retiring.
@@ -27,16 +24,13 @@ pub spec fn confirmed_elsewhere(
   copies: [KnownCopy],
   node: NodeId,
   since: Round,
-  timing: Timing,
+  is_quiet: [Bool],
 ) -> [Site] {
   claim every site in result {
     any held in copies { held.site == site }
   }
 
-  staying_elsewhere(
-    copies.filter(held => held.as_of >= since and not is_quiet(held.heard_at, timing)),
-    node,
-  )
+  staying_elsewhere(copies.filter(held => is_confirmed(held, since, is_quiet)), node)
 }
 
 fn can_spare(copies: [KnownCopy], node: NodeId, need: Need) -> Bool {
@@ -46,19 +40,13 @@ fn can_spare(copies: [KnownCopy], node: NodeId, need: Need) -> Bool {
   need.is_met_by(others.map(held => held.site))
 }
 
-fn can_trim(block: Block, node: NodeId, since: Round, timing: Timing) -> Bool {
-  claim result == meets(confirmed_elsewhere(block.copies, node, since, timing), block.need)
-  claim if every held in block.copies {
-    held.as_of >= since and not is_quiet(held.heard_at, timing)
-  } {
+fn can_trim(block: Block, node: NodeId, since: Round, is_quiet: [Bool]) -> Bool {
+  claim result == meets(confirmed_elsewhere(block.copies, node, since, is_quiet), block.need)
+  claim if every held in block.copies { is_confirmed(held, since, is_quiet) } {
     result == meets(staying_elsewhere(block.copies, node), block.need)
   }
 
-  // This divides, since four times a huge `report_every` would overflow.
-  confirmed = block.copies.filter(held => {
-    held.as_of >= since and (timing.now - held.heard_at) / 4 < timing.report_every
-  })
-
+  confirmed = block.copies.filter(held => held.as_of >= since and not is_quiet[held.site.node])
   can_spare(confirmed, node, block.need)
 }
 
@@ -95,17 +83,17 @@ pub spec fn is_safe(
   known: Picture,
   noticed_in: Map<BlockId, Round>,
   deletion: Deletion,
-  timing: Timing,
+  is_quiet: [Bool],
 ) -> Bool {
   if deletion.block >= known.blocks.size { return false }
   block = known.blocks[deletion.block]
   since = noticed_in.get(deletion.block) else return false
-  meets(confirmed_elsewhere(block.copies, deletion.node, since, timing), block.need)
+  meets(confirmed_elsewhere(block.copies, deletion.node, since, is_quiet), block.need)
 }
 
 // A block loses at most one copy in a round, and a further surplus has to be confirmed afresh.
-pub fn Trimmer.decide(edit self, known: Picture, round: Round, timing: Timing) -> List<Deletion> {
-  claim every deletion in result { is_safe(known, old @noticed_in, deletion, timing) }
+pub fn Trimmer.decide(edit self, known: Picture, round: Round, is_quiet: [Bool]) -> List<Deletion> {
+  claim every deletion in result { is_safe(known, old @noticed_in, deletion, is_quiet) }
   claim every a in result {
     every b in result { a.block != b.block or a.node == b.node }
   }
@@ -127,7 +115,7 @@ pub fn Trimmer.decide(edit self, known: Picture, round: Round, timing: Timing) -
 
   claim every id, block in known.blocks {
     if @noticed_in.has(id) and (old @noticed_in).get(id) is some(since) {
-      any held in block.copies { held.as_of < since or is_quiet(held.heard_at, timing) }
+      any held in block.copies { not is_confirmed(held, since, is_quiet) }
     }
   }
 
@@ -138,28 +126,28 @@ pub fn Trimmer.decide(edit self, known: Picture, round: Round, timing: Timing) -
 
   claim every id, block in known.blocks {
     if @noticed_in.has(id) and surplus_copy(known, block) is some(node) {
-      not is_safe(known, old @noticed_in, Deletion { block: id, node }, timing)
+      not is_safe(known, old @noticed_in, Deletion { block: id, node }, is_quiet)
     }
   }
 
   var deletions = List<Deletion>(), waiting = Map<BlockId, Round>()
   for id, block in known.blocks {
     invariant every deletion in deletions {
-      deletion.block < id and is_safe(known, @noticed_in, deletion, timing)
+      deletion.block < id and is_safe(known, @noticed_in, deletion, is_quiet)
     }
 
     invariant every deletion in deletions { not waiting.has(deletion.block) }
     invariant every earlier, _ in waiting {
       earlier < id
         and if surplus_copy(known, known.blocks[earlier]) is some(node) {
-          not is_safe(known, @noticed_in, Deletion { block: earlier, node }, timing)
+          not is_safe(known, @noticed_in, Deletion { block: earlier, node }, is_quiet)
         }
     }
 
     node = surplus_copy(known, block) else continue
     match @noticed_in.get(id) {
       none => waiting[id] = round
-      some(since) if can_trim(block, node, since, timing) => {
+      some(since) if can_trim(block, node, since, is_quiet) => {
         deletions.push(Deletion { block: id, node })
       }
       some(since) => waiting[id] = since

@@ -1,12 +1,12 @@
 import ./pictures { add_block, in_racks }
 
-const at_start = Timing { now: 0, report_every: 5 }
+const none_quiet = [false; 4]
 
 // Returns the nodes that lose a copy, when every copy is confirmed after the surplus is noticed.
 fn trimmed(known: Picture) -> List<NodeId> {
   var trimmer = Trimmer.new()
-  expect trimmer.decide(known, 1, at_start).is_empty()
-  trimmer.decide(known, 2, at_start).map(deletion => deletion.node)
+  expect trimmer.decide(known, 1, none_quiet).is_empty()
+  trimmer.decide(known, 2, none_quiet).map(deletion => deletion.node)
 }
 
 test "a copy goes from the most crowded rack, and there from the fullest node" {
@@ -38,15 +38,15 @@ test "a retiring node's copy goes first, but only when the others are enough" {
 test "a trim waits until the remaining copies have been reported again" {
   var known = in_racks([0, 1, 2]), trimmer = Trimmer.new()
   add_block(edit known, [0, 1, 2], 2, 2)
-  expect trimmer.decide(known, 5, at_start).is_empty()
+  expect trimmer.decide(known, 5, none_quiet).is_empty()
 
   known.blocks[0].copies[0].as_of = 5
   known.blocks[0].copies[1].as_of = 5
   known.blocks[0].copies[2].as_of = 4
-  expect trimmer.decide(known, 6, at_start).is_empty()
+  expect trimmer.decide(known, 6, none_quiet).is_empty()
 
   known.blocks[0].copies[2].as_of = 5
-  expect trimmer.decide(known, 7, at_start) == [Deletion { block: 0, node: 0 }]
+  expect trimmer.decide(known, 7, none_quiet) == [Deletion { block: 0, node: 0 }]
 }
 
 test "a surplus that comes back has to be confirmed again" {
@@ -54,27 +54,14 @@ test "a surplus that comes back has to be confirmed again" {
   add_block(edit surplus, [0, 1], 1, 1)
   add_block(edit exact, [0], 1, 1)
   for at, known in [surplus, exact, surplus, surplus] {
-    expect trimmer.decide(known, at + 1, at_start).is_empty()
+    expect trimmer.decide(known, at + 1, none_quiet).is_empty()
   }
 }
 
 test "a quiet node's copy doesn't go toward the racks that a trim must leave" {
   var known = in_racks([0, 0, 0, 1]), trimmer = Trimmer.new()
   add_block(edit known, [0, 1, 2, 3], 2, 2)
-  expect trimmer.decide(known, 1, at_start).is_empty()
-
-  for node in 0..3 { known.blocks[0].copies[node].heard_at = 20 }
-  later = Timing { ..at_start, now: 20 }
-  expect trimmer.decide(known, 2, later).is_empty()
-
-  known.blocks[0].copies[3].heard_at = 1
-  expect trimmer.decide(known, 3, later) == [Deletion { block: 0, node: 0 }]
-}
-
-test "no node is quiet when four times report_every is more than any tick" {
-  var known = in_racks([0, 1]), trimmer = Trimmer.new()
-  add_block(edit known, [0, 1], 1, 1)
-  timing = Timing { now: Int.max_value(), report_every: Int.max_value() / 4 + 1 }
-  expect trimmer.decide(known, 1, timing).is_empty()
-  expect trimmer.decide(known, 2, timing) == [Deletion { block: 0, node: 0 }]
+  expect trimmer.decide(known, 1, none_quiet).is_empty()
+  expect trimmer.decide(known, 2, [false, false, false, true]).is_empty()
+  expect trimmer.decide(known, 3, [false, true, false, false]) == [Deletion { block: 0, node: 0 }]
 }

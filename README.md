@@ -86,8 +86,13 @@ enough of a block's copies have to be confirmed in the same round.
 These hold however messages are delayed, lost, repeated or reordered.
 
 - **Trimming.** A deletion is ordered only if enough confirmed copies remain, in enough racks, on other
-  nodes that aren't retiring. No report from before the surplus was noticed confirms a copy. At most
-  one copy of a block is trimmed in a round, and a further surplus has to be noticed and confirmed afresh.
+  nodes that are neither retiring nor quiet. No report from before the surplus was noticed confirms a
+  copy. At most one copy of a block is trimmed in a round, and a further surplus has to be noticed and
+  confirmed afresh.
+- **Quiet nodes.** A node's silence is timed from when its newest report arrived, so a repeated or
+  overtaken one doesn't end it. Being quiet has no say in whether a surplus is noticed or which copy is
+  chosen, and a round trims that copy once enough of the others are confirmed. If `missing_after` is at
+  most four times `report_every`, a check for silence marks every quiet node as missing.
 - **What a trim leaves.** However late the deletion is carried out, those copies stay on their disks
   until a later trim counts enough again. The one exception is a node that the scenario wipes after it
   wrote its report. A block that was never trimmed loses a copy only to a wipe.
@@ -129,7 +134,8 @@ repeated messages (`src/*audit.tests`):
 
 - that a trim relies on a wiped copy only while the news of that may still be on its way
 - that a silent node goes missing on time, and that no disk changes without a line in the log
-- that once failures stop, blocks are repaired, extras are trimmed and retiring nodes are emptied
+- that once failures stop, blocks are repaired, extras are trimmed and retiring nodes are emptied, even
+  where nodes are often quiet
 - which block, source, target or surplus copy is chosen when several would do
 - the timeline, the network's delays and losses, reading a scenario, the output, the exit codes, and
   that a seed repeats its run

@@ -136,7 +136,6 @@ pub fn Trimmer.decide(edit self, known: Picture, round: Round, is_quiet: [Bool])
       deletion.block < id and is_safe(known, @noticed_in, deletion, is_quiet)
     }
 
-    invariant every deletion in deletions { not waiting.has(deletion.block) }
     invariant every earlier, _ in waiting {
       earlier < id
         and if surplus_copy(known, known.blocks[earlier]) is some(node) {

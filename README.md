@@ -90,9 +90,10 @@ These hold however messages are delayed, lost, repeated or reordered.
   copy. At most one copy of a block is trimmed in a round, and a further surplus has to be noticed and
   confirmed afresh.
 - **Quiet nodes.** A node's silence is timed from when its newest report arrived, so a repeated or
-  overtaken one doesn't end it. Being quiet has no say in whether a surplus is noticed or which copy is
-  chosen, and a round trims that copy once enough of the others are confirmed. If `missing_after` is at
-  most four times `report_every`, a check for silence marks every quiet node as missing.
+  overtaken one doesn't end it. `trim` notices a surplus and chooses a copy whoever is quiet, and picks
+  it for deletion once enough of the others are confirmed. That the order then goes out is only tested.
+  If `missing_after` is at most four times `report_every`, a check for silence marks every quiet node as
+  missing.
 - **What a trim leaves.** However late the deletion is carried out, those copies stay on their disks
   until a later trim counts enough again. The one exception is a node that the scenario wipes after it
   wrote its report. A block that was never trimmed loses a copy only to a wipe.

@@ -3,6 +3,7 @@ import json { Json }
 import ./layout { BlockSpec, Layout, NodeSpec, Tick }
 import ./network { Conditions }
 import ./placement { Need, NodeId, Positive }
+import ./room { Room }
 
 pub type Action = power_off | power_on | disconnect | reconnect | wipe | retire
 
@@ -38,6 +39,8 @@ data ScenarioFile {
   missing_after: Positive = 20,
   transfer_limit: Positive = 2,
   transfer_limits: Map<Text, Positive> = Map(),
+  capacity: Positive? = none,
+  capacities: Map<Text, Int> = Map(),  // `parse` checks these, so as to name the node.
   network: Conditions = Conditions {},
   seed: Int = 1,
 } where missing_after > report_every, "missing_after must be more than report_every"
@@ -67,11 +70,12 @@ pub fn parse(source: [u8]) -> Scenario {
 
   file = json.decode_strict<ScenarioFile>(source) catch e { fail Invalid { message: "{e}" } }
   rack_ids = number("rack", file.racks.map(rack => rack.name))
+  capacity: Room = if file.capacity is some(chunks) { :limited(chunks) } else { :unlimited }
   var nodes = List<NodeSpec>()
   for rack, entry in file.racks {
     if entry.nodes.is_empty() { fail Invalid { message: "rack {entry.name} has no nodes" } }
     for name in entry.nodes {
-      nodes.push(NodeSpec { name, rack, transfer_limit: file.transfer_limit })
+      nodes.push(NodeSpec { name, rack, transfer_limit: file.transfer_limit, capacity })
     }
   }
 
@@ -80,9 +84,19 @@ pub fn parse(source: [u8]) -> Scenario {
     nodes[look_up("node", node_ids, name, "transfer_limits")].transfer_limit = limit
   }
 
+  for name, chunks in file.capacities {
+    node = look_up("node", node_ids, name, "capacities")
+    if chunks < 1 {
+      fail Invalid { message: "node {name} must have a capacity of at least 1" }
+    }
+
+    nodes[node].capacity = :limited(chunks)
+  }
+
   _ = number("block", file.blocks.map(block => block.name))
   blocks = file.blocks.map(block => block_spec(block, nodes.size, file.racks.size))
   placed_on = file.blocks.map(block => starting_nodes(block, node_ids))
+  check_starting_room(nodes, blocks, placed_on)
 
   var incidents = List<Incident>()
   for index, event in file.events {
@@ -150,4 +164,17 @@ fn starting_nodes(block: BlockEntry, node_ids: Map<Text, Size>) -> List<NodeId> 
   nodes = block.on.map(name => look_up("node", node_ids, name, place))
   if Set.of(nodes).size < nodes.size { fail Invalid { message: "{place} is on one node twice" } }
   nodes
+}
+
+fn check_starting_room(nodes: [NodeSpec], blocks: [BlockSpec], placed_on: [List<NodeId>]) {
+  var free = nodes.map(node => node.capacity)
+  for id, block in blocks {
+    for node in placed_on[id] {
+      if not free[node].fits(block.chunks) {
+        fail Invalid { message: "node {nodes[node].name} starts with more than its capacity" }
+      }
+
+      free[node] = free[node].less(block.chunks)
+    }
+  }
 }

@@ -85,6 +85,34 @@ test "numbers are in range, and a misspelled field isn't ignored" {
     == `"network": min_delay is above max_delay`
 }
 
+fn capacities(fields: Str) -> List<Room> {
+  parse(sample.replace(`"ticks"`, "{fields}, \"ticks\"")).layout.nodes.map(node => node.capacity)
+}
+
+test "a node has its own capacity, or else the common one, or else is unlimited" {
+  expect capacities(`"capacity": 4`) == [:limited(4), :limited(4), :limited(4)]
+  expect capacities(`"capacities": {"e2": 1}`) == [:unlimited, :limited(1), :unlimited]
+  expect capacities(`"capacities": {"e1": 9, "w1": 4}, "capacity": 1`)
+    == [:limited(9), :limited(1), :limited(4)]
+}
+
+test "a capacity is at least 1, is for a known node and holds what the node starts with" {
+  expect refusal(`"ticks"`, `"capacity": 0, "ticks"`) == `"capacity": must be at least 1`
+  expect refusal(`"ticks"`, `"capacities": {"e2": 0}, "ticks"`)
+    == "node e2 must have a capacity of at least 1"
+  expect refusal(`"ticks"`, `"capacities": {"x": 9}, "ticks"`)
+    == "capacities names an unknown node, x"
+  expect refusal(`"ticks"`, `"capacities": {"e1": 3}, "ticks"`)
+    == "node e1 starts with more than its capacity"
+}
+
+test "starting blocks whose total would overflow fit only on an unlimited node" {
+  huge = `"blocks": [{"name": "huge", "size": 9223372036854775807, "on": ["e1"]},`
+  expect refusal(`"blocks": [`, huge) == "accepted"
+  expect refusal(`"blocks": [`, `"capacity": 9223372036854775807, ` + huge)
+    == "node e1 starts with more than its capacity"
+}
+
 test "damaged input is read or refused, and never panics" (position: u16, new_byte: u8?) {
   var input = copy sample.bytes
   index = Int(position) % input.size

@@ -1,5 +1,5 @@
 // The cluster as its operator describes it, without saying where any copy is.
-import ./placement { Need, Positive, RackId }
+import ./placement { BlockId, Need, Positive, RackId }
 import ./room { Room }
 
 pub data NodeSpec {
@@ -11,6 +11,17 @@ pub data NodeSpec {
 
 pub data BlockSpec { name: Text, chunks: Positive, need: Need }
 pub data Layout { nodes: List<NodeSpec>, blocks: List<BlockSpec> }
+
+pub spec fn total_size(specs: [BlockSpec], blocks: [BlockId]) -> Int {
+  blocks.sum(block => if block < specs.size { specs[block].chunks } else { 0 })
+}
+
+pub fn room_left(capacity: Room, specs: [BlockSpec], blocks: Set<BlockId>) -> Room {
+  claim result.is_left_of(capacity, total_size(specs, blocks.keys()))
+
+  :limited(chunks) = capacity else return :unlimited
+  :limited(chunks - blocks.keys().sum(block => specs[block].chunks))
+}
 
 // Simulated time, counted from 0.
 pub type Tick = Int where it >= 0

@@ -1,6 +1,7 @@
 // What the coordinator knows at the start of a round. Repairs and trims are decided from this.
 import ./messages { Round }
 import ./placement { Need, NodeId, Positive, RackId, Site }
+import ./room { Room }
 
 // A node is missing when no new report has come from it for too long.
 pub data Host {
@@ -9,6 +10,7 @@ pub data Host {
   is_present: Bool,
   is_retiring: Bool,
   stored: Size,  // How many blocks it last reported.
+  room: Room,    // What those leave of its capacity, even if some are being deleted.
 }
 
 // A finished copy on a node that's present.

@@ -9,17 +9,24 @@ pub fn in_racks(racks: [RackId], transfer_limit: Positive = 1) -> Picture {
     is_present: true,
     is_retiring: false,
     stored: 0,
+    room: :unlimited,
   })
 
   Picture { hosts, blocks: [] }
 }
 
-pub fn add_block(edit known: Picture, on: [NodeId], copies: Positive, racks: Positive) {
+pub fn add_block(
+  edit known: Picture,
+  on: [NodeId],
+  copies: Positive,
+  racks: Positive,
+  chunks: Positive = 1,
+) {
   held = on.map(node => KnownCopy {
     site: Site { node, rack: known.hosts[node].rack },
     is_retiring: known.hosts[node].is_retiring,
     as_of: 1,
   })
 
-  known.blocks.push(Block { need: Need { copies, racks }, chunks: 1, copies: held })
+  known.blocks.push(Block { need: Need { copies, racks }, chunks, copies: held })
 }

@@ -2,13 +2,18 @@
 import ./messages { Transfer }
 import ./picture { Picture }
 import ./placement { BlockId, NodeId, Site, distinct_racks, rack_count }
+import ./room { Room }
 
 pub spec fn load(transfers: [Transfer], node: Int) -> Int {
   transfers.count(transfer => transfer.source == node or transfer.target == node)
 }
 
-spec fn has_room(known: Picture, running: [Transfer], node: NodeId) -> Bool {
+spec fn has_slot(known: Picture, running: [Transfer], node: NodeId) -> Bool {
   node < known.hosts.size and load(running, node) < known.hosts[node].transfer_limit
+}
+
+pub spec fn inflow(transfers: [Transfer], node: Int) -> Int {
+  transfers.sum(transfer => if transfer.target == node { transfer.chunks } else { 0 })
 }
 
 spec fn holds(known: Picture, block: BlockId, node: NodeId) -> Bool {
@@ -34,7 +39,7 @@ spec fn expected_sites(known: Picture, running: [Transfer], block: BlockId) -> [
 }
 
 spec fn is_target(known: Picture, running: [Transfer], block: BlockId, node: NodeId) -> Bool {
-  if block >= known.blocks.size or not has_room(known, running, node) { return false }
+  if block >= known.blocks.size or not has_slot(known, running, node) { return false }
   host = known.hosts[node]
   need = known.blocks[block].need
   sites = expected_sites(known, running, block)
@@ -42,16 +47,17 @@ spec fn is_target(known: Picture, running: [Transfer], block: BlockId, node: Nod
   adds_a_rack = distinct_racks(sites) < need.racks and not sites.any(site => site.rack == host.rack)
   host.is_present
     and not host.is_retiring
+    and host.room.holds(inflow(running, node) + known.blocks[block].chunks)
     and not holds(known, block, node)
     and not sites.any(site => site.node == node)
     and (adds_a_copy or adds_a_rack)
 }
 
-// A repair can start if a node with a known copy has room for another transfer, and so does one
-// that's present and staying, where a copy would give the block something that it lacks.
+// A repair can start if a node with a known copy has a slot for another transfer, and so does one
+// that's present and staying, where a copy would fit and give the block something that it lacks.
 pub spec fn can_start(known: Picture, running: [Transfer], repair: Transfer) -> Bool {
   holds(known, repair.block, repair.source)
-    and has_room(known, running, repair.source)
+    and has_slot(known, running, repair.source)
     and is_target(known, running, repair.block, repair.target)
 }
 
@@ -64,7 +70,13 @@ pub type Plan {
   pub readonly transfers: List<Transfer>,
   busy: List<Size>,            // How many of the transfers each node takes part in.
   incoming: List<List<Site>>,  // Where each block is being copied to.
+  pub readonly free_room: List<Room>,
 }
+  claim @free_room.size == @known.hosts.size
+  claim every node, room in @free_room {
+    room.is_left_of(@known.hosts[node].room, inflow(@transfers, node))
+  }
+
   claim @busy.size == @known.hosts.size
   claim every node, count in @busy { count == load(@transfers, node) }
   claim @incoming.size == @known.blocks.size
@@ -79,7 +91,8 @@ pub fn Plan.new(take known: Picture) -> Plan {
 
   busy = List.filled(known.hosts.size, Size(0))
   incoming = List.filled(known.blocks.size, List<Site>())
-  Plan { known, transfers: [], busy, incoming }
+  free_room = known.hosts.map(host => host.room)
+  Plan { known, transfers: [], busy, incoming, free_room }
 }
 
 pub fn Plan.transfers_of(self, node: NodeId) -> List<Transfer> {
@@ -95,7 +108,7 @@ fn Plan.expected(self, block: BlockId) -> List<Site> {
 }
 
 fn Plan.is_free(self, node: NodeId) -> Bool {
-  claim result == has_room(@known, @transfers, node)
+  claim result == has_slot(@known, @transfers, node)
 
   @busy[node] < @known.hosts[node].transfer_limit
 }
@@ -106,6 +119,7 @@ fn Plan.would_help(self, block: BlockId, expected: [Site], node: NodeId) -> Bool
 
   host = @known.hosts[node]
   if not @is_free(node) or not host.is_present or host.is_retiring { return false }
+  if not @free_room[node].fits(@known.blocks[block].chunks) { return false }
   if @known.blocks[block].is_on(node) or expected.any(site => site.node == node) { return false }
   need = @known.blocks[block].need
   expected.size < need.copies
@@ -119,12 +133,13 @@ fn Plan.add(edit self, transfer: Transfer) {
   @transfers.push(transfer)
   @busy[transfer.source] += 1
   @busy[transfer.target] += 1
+  @free_room[transfer.target] = @free_room[transfer.target].less(transfer.chunks)
   site = Site { node: transfer.target, rack: @known.hosts[transfer.target].rack }
   @incoming[transfer.block].push(site)
 }
 
 // Keeps a transfer from the last round if it could start now. So it's dropped once it has finished,
-// an end has gone missing, its source has lost the block, or the block no longer needs it.
+// an end has gone missing, its source has lost the block, or it no longer fits or is needed.
 pub fn Plan.carry_over(edit self, transfer: Transfer) -> Bool {
   proved require is_whole(@known, transfer)
   claim result == can_start(@known, old @transfers, transfer)
@@ -138,7 +153,8 @@ pub fn Plan.carry_over(edit self, transfer: Transfer) -> Bool {
   is_wanted
 }
 
-// Reads from the least busy holder. Writes to a new rack if it can, and then to the emptiest node.
+// Reads from the least busy holder. Writes to a new rack if it can, then to the node with the most
+// free room, and then to the one with the fewest blocks.
 fn Plan.best_repair(self, block: BlockId) -> Transfer? {
   claim if result is some(repair) {
     repair.block == block and can_start(@known, @transfers, repair) and is_whole(@known, repair)
@@ -162,7 +178,8 @@ fn Plan.best_repair(self, block: BlockId) -> Transfer? {
 
   target = try targets.min_by(node => {
     host = @known.hosts[node]
-    (expected.any(site => site.rack == host.rack), host.stored, @busy[node])
+    is_old_rack = expected.any(site => site.rack == host.rack)
+    (is_old_rack, @free_room[node].tightness(), host.stored, @busy[node])
   })
 
   Transfer { block, chunks: @known.blocks[block].chunks, source, target }

@@ -4,7 +4,7 @@ import ./pictures { add_block, in_racks }
 fn planned(known: Picture, running: [(Int, Int, Int)] = []) -> List<(Int, Int, Int)> {
   var plan = Plan.new(known)
   for (block, source, target) in running {
-    _ = plan.carry_over(Transfer { block, chunks: 1, source, target })
+    _ = plan.carry_over(Transfer { block, chunks: known.blocks[block].chunks, source, target })
   }
 
   plan.fill()
@@ -88,4 +88,38 @@ test "a transfer ends when it has finished, lost its source or isn't needed" {
   var known = in_racks([0, 1, 2])
   add_block(edit known, each([0, 1], [], [0, 2]), 2, 2)
   expect planned(known, [(0, 0, 1)]).is_empty()
+}
+
+test "a block has to fit, and one that fits nowhere holds up no other" {
+  var known = in_racks([0, 1, 2], transfer_limit: 9)
+  known.hosts[1].room = :limited(0)
+  known.hosts[2].room = :limited(5)
+  add_block(edit known, [0], 2, 1, chunks: 6)
+  for chunks in [3, 3, 2, 1] { add_block(edit known, [0, 1], 3, 1, chunks) }
+  expect planned(known) == [(1, 0, 2), (3, 1, 2)]
+}
+
+test "a new rack comes before the most free room, and that before the fewest blocks" {
+  var known = in_racks([0, 0, 1, 1], transfer_limit: 9)
+  known.hosts[2].room = :limited(4)
+  known.hosts[3].room = :limited(6)
+  known.hosts[3].stored = 5
+  for _ in 0..4 { add_block(edit known, [0], 2, 2, chunks: 3) }
+  expect planned(known).map(each => each.2) == [3, 2, 3, 1]
+}
+
+test "unlimited nodes have more room than any other, and tie with each other" {
+  var known = in_racks([0, 1, 1, 1], transfer_limit: 9)
+  known.hosts[1].room = :limited(Int.max_value())
+  known.hosts[2].stored = 2
+  known.hosts[3].stored = 1
+  for _ in 0..2 { add_block(edit known, [0], 2, 2, chunks: Int.max_value()) }
+  expect planned(known) == [(0, 0, 3), (1, 0, 3)]
+}
+
+test "transfers under way get room first and in order, and one that no longer fits ends" {
+  var known = in_racks([0, 1], transfer_limit: 9)
+  known.hosts[1].room = :limited(5)
+  for chunks in [2, 3, 3, 2] { add_block(edit known, [0], 2, 2, chunks) }
+  expect planned(known, [(2, 0, 1), (1, 0, 1), (3, 0, 1)]) == [(2, 0, 1), (3, 0, 1)]
 }

@@ -4,6 +4,17 @@ import ./placement { Positive }
 
 pub type Room = limited(Int) | unlimited
 
+pub spec fn Room.holds(self, used: Int) -> Bool {
+  if self is :limited(chunks) { used <= chunks } else { true }
+}
+
+pub spec fn Room.is_left_of(self, whole: Room, used: Int) -> Bool {
+  match whole {
+    :limited(chunks) => self is :limited(free) and free == chunks - used
+    :unlimited => self is :unlimited
+  }
+}
+
 pub fn Room.fits(self, chunks: Positive) -> Bool {
   match self {
     :limited(free) => chunks <= free
@@ -13,6 +24,11 @@ pub fn Room.fits(self, chunks: Positive) -> Bool {
 
 pub fn Room.less(self, chunks: Positive) -> Room {
   if self is :limited(free) { :limited(free - chunks) } else { :unlimited }
+}
+
+// Sorts the most room first. Unlimited disks tie with each other.
+pub fn Room.tightness(self) -> (Bool, Int) {
+  if self is :limited(free) { (true, -free) } else { (false, 0) }
 }
 
 expect Room.limited(5).less(2).fits(3) and not Room.limited(5).less(2).fits(4)

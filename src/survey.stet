@@ -1,6 +1,6 @@
 // Turns the nodes' reports into a list of each block's known copies. This is worked out afresh in
 // every round, so there's no index that could disagree with the reports.
-import ./layout { Layout }
+import ./layout { Layout, room_left, total_size }
 import ./peer { Peer }
 import ./picture { Block, Host, KnownCopy, Picture }
 import ./placement { BlockId, Site }
@@ -51,6 +51,10 @@ pub fn survey(layout: Layout, peers: [Peer]) -> Picture {
       and host.rack == layout.nodes[node].rack
       and host.is_present == (peers[node].standing is :present)
       and host.is_retiring == peers[node].is_retiring
+      and host.room.is_left_of(
+        layout.nodes[node].capacity,
+        total_size(layout.blocks, peers[node].blocks.keys()),
+      )
   }
 
   var blocks =
@@ -76,6 +80,7 @@ pub fn survey(layout: Layout, peers: [Peer]) -> Picture {
     is_present: peers[node].standing is :present,
     is_retiring: peers[node].is_retiring,
     stored: peers[node].blocks.size,
+    room: room_left(layout.nodes[node].capacity, layout.blocks, peers[node].blocks),
   })
 
   Picture { hosts, blocks }

@@ -31,6 +31,25 @@ test "each node's newest report says what it holds" {
   expect holders(peers) == [[0], [0, 2]]
 }
 
+test "a deletion frees room only once it's reported" {
+  layout = Layout {
+    nodes: [NodeSpec { name: "node", rack: 0, transfer_limit: 1, capacity: :limited(9) }],
+    blocks: [2, 4].map(chunks => BlockSpec {
+      name: "b",
+      chunks,
+      need: Need { copies: 1, racks: 1 },
+    }),
+  }
+
+  var peers = [Peer.new()]
+  peers[0].hear(report(1, [0, 1]), 0)
+  peers[0].expect_deletion(1, 1)
+  expect survey(layout, peers).hosts[0].room == :limited(3)
+
+  peers[0].hear(Report { ..report(2, [0]), obeyed: 1 }, 1)
+  expect survey(layout, peers).hosts[0].room == :limited(7)
+}
+
 test "a silent node's copies don't count until a new report arrives" {
   var peers = [Peer.new()]
   peers[0].hear(report(1, [0]), 5)

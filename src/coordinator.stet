@@ -181,7 +181,7 @@ pub fn Coordinator.run_round(edit self, now: Tick) -> Outcome {
 
   is_quiet = @peers.map(peer => peer.is_quiet(now, @report_every))
   prove is_quiet == (old self).who_is_quiet(now)
-  deletions = @trimmer.decide(plan.known, @round, is_quiet)
+  deletions = @trimmer.decide(plan.known, plan.free_room, @round, is_quiet)
   @latest_trims =
     proof_only(with_trims(@latest_trims, deletions, (old @trimmer).noticed_in, is_quiet, @peers))
   expect_deletions(edit @peers, deletions, @round)

@@ -166,3 +166,19 @@ test "no node is quiet when four times report_every is more than any tick" {
   coordinator.hear_from(1, holders: [0, 1, 2], empty: [3])
   expect coordinator.next_trims(last) == [0]
 }
+
+test "a trim goes by the room that's left once the round's repairs are planned" {
+  var layout = four_nodes().layout
+  layout.blocks.push(BlockSpec { name: "big", chunks: 5, need: Need { copies: 2, racks: 2 } })
+  for node, chunks in [7, 9, 8] { layout.nodes[node].capacity = :limited(chunks) }
+  var coordinator = Coordinator.new(layout, report_every: 5, missing_after: 10)
+  coordinator.hear_from(0, holders: [0, 1, 2], empty: [3])
+  _ = coordinator.run_round(0)
+
+  coordinator.hear_from(1, holders: [0, 1, 2], empty: [])
+  _ = coordinator.hear(Report { node: 3, sequence: 2, obeyed: 1, blocks: Set.of([1]) }, 1)
+  expect coordinator.run_round(5).decisions == [
+    :started(Transfer { block: 1, chunks: 5, source: 3, target: 1 }, 1),
+    :trimmed(Deletion { block: 0, node: 1 }),
+  ]
+}

@@ -6,6 +6,7 @@
 import ./messages { Round }
 import ./picture { Block, KnownCopy, Picture }
 import ./placement { BlockId, Need, NodeId, Site, meets }
+import ./room { Room }
 
 pub data Deletion { block: BlockId, node: NodeId }
 
@@ -57,8 +58,9 @@ pub spec fn has_surplus(block: Block) -> Bool {
 }
 
 // Picks a copy that the block could do without, if all of its known copies turn out to be there. It
-// prefers a retiring node, then the block's most crowded rack, and then the fullest node.
-fn surplus_copy(known: Picture, block: Block) -> NodeId? {
+// prefers a retiring node, then the block's most crowded rack, then the node with the least free
+// room, and then the one with the most blocks.
+fn surplus_copy(known: Picture, free_room: [Room], block: Block) -> NodeId? {
   claim if result is some(node) {
     block.is_on(node) and meets(staying_elsewhere(block.copies, node), block.need)
   }
@@ -69,7 +71,8 @@ fn surplus_copy(known: Picture, block: Block) -> NodeId? {
   spare = block.copies.filter(held => can_spare(block.copies, held.site.node, block.need))
   chosen = try spare.max_by(held => {
     crowd = block.copies.count(other => other.site.rack == held.site.rack)
-    (held.is_retiring, crowd, known.hosts[held.site.node].stored)
+    node = held.site.node
+    (held.is_retiring, crowd, free_room[node].tightness(), known.hosts[node].stored)
   })
 
   chosen.site.node
@@ -92,7 +95,14 @@ pub spec fn is_safe(
 }
 
 // A block loses at most one copy in a round, and a further surplus has to be confirmed afresh.
-pub fn Trimmer.decide(edit self, known: Picture, round: Round, is_quiet: [Bool]) -> List<Deletion> {
+// `free_room` is what each node has left once the round's repairs are planned.
+pub fn Trimmer.decide(
+  edit self,
+  known: Picture,
+  free_room: [Room],
+  round: Round,
+  is_quiet: [Bool],
+) -> List<Deletion> {
   claim every deletion in result { is_safe(known, old @noticed_in, deletion, is_quiet) }
   claim every a in result {
     every b in result { a.block != b.block or a.node == b.node }
@@ -121,11 +131,11 @@ pub fn Trimmer.decide(edit self, known: Picture, round: Round, is_quiet: [Bool])
 
   // Being quiet has no say in which copy goes, and its trim waits only until the others suffice.
   claim every deletion in result {
-    surplus_copy(known, known.blocks[deletion.block]) == deletion.node
+    surplus_copy(known, free_room, known.blocks[deletion.block]) == deletion.node
   }
 
   claim every id, block in known.blocks {
-    if @noticed_in.has(id) and surplus_copy(known, block) is some(node) {
+    if @noticed_in.has(id) and surplus_copy(known, free_room, block) is some(node) {
       not is_safe(known, old @noticed_in, Deletion { block: id, node }, is_quiet)
     }
   }
@@ -138,12 +148,12 @@ pub fn Trimmer.decide(edit self, known: Picture, round: Round, is_quiet: [Bool])
 
     invariant every earlier, _ in waiting {
       earlier < id
-        and if surplus_copy(known, known.blocks[earlier]) is some(node) {
+        and if surplus_copy(known, free_room, known.blocks[earlier]) is some(node) {
           not is_safe(known, @noticed_in, Deletion { block: earlier, node }, is_quiet)
         }
     }
 
-    node = surplus_copy(known, block) else continue
+    node = surplus_copy(known, free_room, block) else continue
     match @noticed_in.get(id) {
       none => waiting[id] = round
       some(since) if can_trim(block, node, since, is_quiet) => {

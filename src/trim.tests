@@ -1,12 +1,13 @@
 import ./pictures { add_block, in_racks }
 
 const none_quiet = [false; 4]
+const no_limits = [Room.unlimited; 4]
 
 // Returns the nodes that lose a copy, when every copy is confirmed after the surplus is noticed.
-fn trimmed(known: Picture) -> List<NodeId> {
+fn trimmed(known: Picture, free_room: [Room] = no_limits) -> List<NodeId> {
   var trimmer = Trimmer.new()
-  expect trimmer.decide(known, 1, none_quiet).is_empty()
-  trimmer.decide(known, 2, none_quiet).map(deletion => deletion.node)
+  expect trimmer.decide(known, free_room, 1, none_quiet).is_empty()
+  trimmer.decide(known, free_room, 2, none_quiet).map(deletion => deletion.node)
 }
 
 test "a copy goes from the most crowded rack, and there from the fullest node" {
@@ -15,6 +16,23 @@ test "a copy goes from the most crowded rack, and there from the fullest node" {
   known.hosts[2].stored = 5
   add_block(edit known, [0, 1, 2, 3], 3, 2)
   expect trimmed(known) == [2]
+}
+
+test "the least free room comes after retirement and the crowded rack, and before the most blocks" {
+  var known = in_racks([0, 1, 1, 2])
+  known.hosts[2].stored = 5
+  add_block(edit known, [0, 1, 2, 3], 3, 2)
+  free_room: List<Room> = [
+    :limited(0),
+    :limited(3),
+    each(Room.limited(4), Room.unlimited),
+    :unlimited,
+  ]
+  expect trimmed(known, free_room) == [1]
+  expect trimmed(known, [Room.limited(3); 4]) == [2]
+
+  known.blocks[0].copies[3].is_retiring = true
+  expect trimmed(known, free_room) == [3]
 }
 
 test "a block with just enough copies, or too few racks, is left alone" {
@@ -38,15 +56,15 @@ test "a retiring node's copy goes first, but only when the others are enough" {
 test "a trim waits until the remaining copies have been reported again" {
   var known = in_racks([0, 1, 2]), trimmer = Trimmer.new()
   add_block(edit known, [0, 1, 2], 2, 2)
-  expect trimmer.decide(known, 5, none_quiet).is_empty()
+  expect trimmer.decide(known, no_limits, 5, none_quiet).is_empty()
 
   known.blocks[0].copies[0].as_of = 5
   known.blocks[0].copies[1].as_of = 5
   known.blocks[0].copies[2].as_of = 4
-  expect trimmer.decide(known, 6, none_quiet).is_empty()
+  expect trimmer.decide(known, no_limits, 6, none_quiet).is_empty()
 
   known.blocks[0].copies[2].as_of = 5
-  expect trimmer.decide(known, 7, none_quiet) == [Deletion { block: 0, node: 0 }]
+  expect trimmer.decide(known, no_limits, 7, none_quiet) == [Deletion { block: 0, node: 0 }]
 }
 
 test "a surplus that comes back has to be confirmed again" {
@@ -54,14 +72,15 @@ test "a surplus that comes back has to be confirmed again" {
   add_block(edit surplus, [0, 1], 1, 1)
   add_block(edit exact, [0], 1, 1)
   for at, known in [surplus, exact, surplus, surplus] {
-    expect trimmer.decide(known, at + 1, none_quiet).is_empty()
+    expect trimmer.decide(known, no_limits, at + 1, none_quiet).is_empty()
   }
 }
 
 test "a quiet node's copy doesn't go toward the racks that a trim must leave" {
   var known = in_racks([0, 0, 0, 1]), trimmer = Trimmer.new()
   add_block(edit known, [0, 1, 2, 3], 2, 2)
-  expect trimmer.decide(known, 1, none_quiet).is_empty()
-  expect trimmer.decide(known, 2, [false, false, false, true]).is_empty()
-  expect trimmer.decide(known, 3, [false, true, false, false]) == [Deletion { block: 0, node: 0 }]
+  expect trimmer.decide(known, no_limits, 1, none_quiet).is_empty()
+  expect trimmer.decide(known, no_limits, 2, [false, false, false, true]).is_empty()
+  expect trimmer.decide(known, no_limits, 3, [false, true, false, false])
+    == [Deletion { block: 0, node: 0 }]
 }

@@ -112,13 +112,16 @@ pub proof fn trims_leave_enough(cluster: Cluster, block: BlockId) {
 pub fn Cluster.new(take scenario: Scenario) -> Cluster {
   claim every machine in result.machines { machine.node.wiped_after == 0 }
 
-  var held = List.filled(scenario.layout.nodes.size, List<BlockId>())
+  var held = List.filled(scenario.layout.nodes.size, Set<BlockId>())
   for block, nodes in scenario.placed_on {
-    for node in nodes { held[node].push(block) }
+    for node in nodes { held[node].add(block) }
   }
 
+  specs = Frozen.of(scenario.layout.blocks)
   Cluster {
-    machines: List.filled_by(held.size, id => Machine { node: Node.new(id, held[id]) }),
+    machines: List.filled_by(held.size, id => Machine {
+      node: Node.new(id, scenario.layout.nodes[id].capacity, specs, held[id]),
+    }),
     coordinator: Coordinator.new(scenario.layout, scenario.report_every, scenario.missing_after),
     network: Network.new(scenario.network, scenario.seed),
     scenario,

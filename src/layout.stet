@@ -16,11 +16,11 @@ pub spec fn total_size(specs: [BlockSpec], blocks: [BlockId]) -> Int {
   blocks.sum(block => if block < specs.size { specs[block].chunks } else { 0 })
 }
 
-pub fn room_left(capacity: Room, specs: [BlockSpec], blocks: Set<BlockId>) -> Room {
-  claim result.is_left_of(capacity, total_size(specs, blocks.keys()))
+pub fn room_left(capacity: Room, specs: [BlockSpec], blocks: [BlockId]) -> Room {
+  claim result.is_left_of(capacity, total_size(specs, blocks))
 
   :limited(chunks) = capacity else return :unlimited
-  :limited(chunks - blocks.keys().sum(block => specs[block].chunks))
+  :limited(chunks - blocks.sum(block => specs[block].chunks))
 }
 
 // Simulated time, counted from 0.

@@ -1,14 +1,19 @@
 // The rules that each storage node follows. A node decides nothing about placement: it carries out
 // its latest orders, and reports what it holds.
 import ./download { Download }
+import ./layout { BlockSpec, room_left, total_size }
 import ./messages { Chunk, Orders, Report, Round, Transfer }
 import ./placement { BlockId, NodeId }
+import ./room { Room }
 
 pub type Node {
   pub readonly id: NodeId,
+  pub readonly capacity: Room,
+  pub readonly specs: Frozen<List<BlockSpec>>,  // Where it looks up a block's size.
 
   // These are on the node's disks, and outlast a power cut.
   pub readonly blocks: Set<BlockId>,  // Finished copies only.
+  pub readonly room: Room,            // What those leave of its capacity.
   pub readonly obeyed: Round = 0,
   pub readonly reports_written: Size = 0,
 
@@ -21,6 +26,13 @@ pub type Node {
 }
   claim @wiped_after <= @reports_written
   claim every method except [wipe] { @wiped_after == old @wiped_after }
+
+  // Its finished and unfinished copies never exceed its capacity.
+  claim @capacity.holds(
+    total_size(@specs.value, @blocks.keys()) + total_size(@specs.value, @downloads.keys())
+  )
+  claim @room.is_left_of(@capacity, total_size(@specs.value, @blocks.keys()))
+  claim every method { @capacity == old @capacity and identical(@specs, old @specs) }
 
   // A node gains a chunk or a copy only by receiving a chunk.
   claim every method except [receive] {
@@ -35,7 +47,17 @@ pub spec fn Node.has_chunk(self, block: BlockId, index: Size) -> Bool {
   @downloads.get(block) is some(download) and download.received.has(index)
 }
 
-pub fn Node.new(id: NodeId, blocks: [BlockId]) -> Node { Node { id, blocks: Set.of(blocks) } }
+pub fn Node.new(
+  id: NodeId,
+  capacity: Room,
+  specs: Frozen<List<BlockSpec>>,
+  take blocks: Set<BlockId>,
+) -> Node {
+  require room_left(capacity, specs.value, blocks.keys()).fits(0)
+
+  room = room_left(capacity, specs.value, blocks.keys())
+  Node { id, capacity, specs, blocks, room }
+}
 
 pub fn Node.report(edit self) -> Report {
   claim result.node == @id and result.blocks == @blocks and result.obeyed == @obeyed
@@ -71,7 +93,9 @@ pub fn Node.obey(edit self, orders: Orders) -> List<BlockId> {
 
   var deleted = List<BlockId>()
   for block in orders.deletions {
-    if @blocks.swap_remove(block) { deleted.push(block) }
+    if not @blocks.swap_remove(block) { continue }
+    @room = @room.more(@specs.value[block].chunks)
+    deleted.push(block)
   }
 
   deleted
@@ -81,17 +105,45 @@ fn Node.is_fetching(self, transfer: Transfer) -> Bool {
   transfer.target == @id and @transfers.has(transfer) and not @blocks.has(transfer.block)
 }
 
-// Called once a tick. Asks for one chunk of each copy that this node is fetching.
+fn Node.is_waiting(self, transfer: Transfer) -> Bool {
+  @is_fetching(transfer) and not @downloads.has(transfer.block)
+}
+
+// Begins each copy that fits, in the order they were started. The canceled copies are dropped only
+// if that makes one fit.
+fn Node.begin_copies(edit self) {
+  if not @transfers.any(transfer => @is_waiting(transfer)) { return }
+  fetching = @transfers.keys().filter(transfer => @is_fetching(transfer))
+  wanted = Set.of(fetching.map(transfer => transfer.block))
+  begun = @downloads.keys()
+  var free = room_left(@room, @specs.value, begun)
+  var free_if_dropped = room_left(@room, @specs.value, begun.filter(block => wanted.has(block)))
+  for transfer in fetching {
+    chunks = @specs.value[transfer.block].chunks
+    if @downloads.has(transfer.block) or not free_if_dropped.fits(chunks) { continue }
+    if not free.fits(chunks) {
+      @downloads.retain((block, _) => wanted.has(block))
+      free = free_if_dropped
+    }
+
+    @downloads[transfer.block] = Download.new(transfer.chunks)
+    free = free.less(chunks)
+    free_if_dropped = free_if_dropped.less(chunks)
+  }
+}
+
+// Called once a tick. Asks for one chunk of each copy that this node is fetching and has room for.
 pub fn Node.requests(edit self) -> List<Chunk> {
   claim identical(self, Node { ..old self, downloads: @downloads })
   claim every request in result {
     @transfers.has(request.transfer) and request.transfer.target == @id
   }
 
+  @begin_copies()
   var requests = List<Chunk>()
   for transfer in @transfers {
     if not @is_fetching(transfer) { continue }
-    edit download = @downloads.get_or_insert(transfer.block, Download.new(transfer.chunks))
+    edit download = @downloads.get(transfer.block) else continue
     requests.push(Chunk { transfer, index: download.next_request() })
   }
 
@@ -139,6 +191,7 @@ pub fn Node.receive(edit self, chunk: Chunk) -> Bool {
 
   @downloads.swap_remove(block)
   @blocks.add(block)
+  @room = @room.less(@specs.value[block].chunks)
   true
 }
 
@@ -158,5 +211,6 @@ pub fn Node.wipe(edit self) {
 
   @wiped_after = proof_only(@reports_written)
   @blocks.clear()
+  @room = @capacity
   @downloads.clear()
 }

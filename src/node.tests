@@ -1,3 +1,5 @@
+import ./placement { Need }
+
 const transfer = Transfer { block: 7, chunks: 2, source: 0, target: 1 }
 
 fn chunk(index: Size) -> Chunk { Chunk { transfer, index } }
@@ -8,9 +10,20 @@ fn to_delete(round: Round, block: BlockId) -> Orders {
   Orders { round, transfers: [], deletions: [block] }
 }
 
+// Blocks 0 to 3 have one chunk more than their numbers, and the rest have two.
+fn new_node(id: NodeId, blocks: [BlockId], capacity: Room = :unlimited) -> Node {
+  specs = [1, 2, 3, 4, 2, 2, 2, 2, 2].map(chunks => BlockSpec {
+    name: "b",
+    chunks,
+    need: Need { copies: 1, racks: 1 },
+  })
+
+  Node.new(id, capacity, Frozen.of(specs), Set.of(blocks))
+}
+
 // Returns the transfer's target, once it has the second of the two chunks.
 fn halfway() -> Node {
-  var target = Node.new(1, [])
+  var target = new_node(1, [])
   _ = target.obey(to_copy(1))
   expect target.requests() == [chunk(0)] and target.requests() == [chunk(1)]
   expect not target.receive(chunk(1))
@@ -60,7 +73,7 @@ test "an interrupted copy starts again" {
 }
 
 test "a source sends only what it holds and was told to send" {
-  var source = Node.new(0, [7])
+  var source = new_node(0, [7])
   expect not source.will_send(chunk(0))
   _ = source.obey(to_copy(1))
   expect source.will_send(chunk(0)) and source.requests().is_empty()
@@ -69,9 +82,63 @@ test "a source sends only what it holds and was told to send" {
 }
 
 test "a deletion that was overtaken is ignored, even after a power cut" {
-  var node = Node.new(0, [7, 8])
+  var node = new_node(0, [7, 8])
   expect node.obey(to_delete(2, 8)) == [8]
   node.lose_power()
   expect node.obey(to_delete(each(1, 2), 7)).is_empty()
   expect node.blocks == Set.of([7])
+}
+
+// Orders the node to fetch these blocks, and returns the ones that it then asks for.
+fn Node.fetch(edit self, blocks: [BlockId]) -> ignorable List<BlockId> {
+  transfers = blocks.map(block => Transfer {
+    block,
+    chunks: @specs.value[block].chunks,
+    source: 0,
+    target: @id,
+  })
+
+  _ = @obey(Orders { round: @obeyed + 1, transfers, deletions: [] })
+  @requests().map(request => request.transfer.block)
+}
+
+test "copies begin in order, and one that doesn't fit holds up no other" {
+  var node = new_node(1, [4], :limited(7))
+  expect node.fetch([2, 3, 1, 0]) == [2, 1]
+}
+
+test "a copy that has begun keeps its room, even from one that was started earlier" {
+  var node = new_node(1, [], :limited(4))
+  node.fetch([1])
+  expect node.fetch([2, 1]) == [1]
+}
+
+test "the canceled copies are all dropped, but only if that makes a copy fit" {
+  var node = new_node(1, [], :limited(6))
+  node.fetch([0, 1])
+  expect node.fetch([2]) == [2] and node.downloads.keys() == [0, 1, 2]
+  expect node.fetch([2, 3]) == [2] and node.downloads.keys() == [0, 1, 2]
+  expect node.fetch([2, 3, 4]) == [2, 4] and node.downloads.keys() == [2, 4]
+}
+
+test "a dropped copy loses its chunks, and a waiting one takes none" {
+  var node = new_node(1, [], :limited(3))
+  node.fetch([7])
+  expect not node.receive(chunk(1))
+  node.fetch([2])
+  expect node.fetch([2, 7]) == [2] and not node.receive(chunk(1))
+  expect node.fetch([7]) == [7] and not node.receive(chunk(0))
+  expect node.receive(chunk(1)) and node.room == :limited(1)
+}
+
+test "a waiting copy begins once a wipe or a deletion makes room" {
+  var node = new_node(1, [3], :limited(4))
+  expect node.fetch([7]).is_empty()
+  if each(true, false) {
+    node.wipe()
+  } else {
+    _ = node.obey(Orders { ..to_copy(2), deletions: [3] })
+  }
+
+  expect node.requests() == [chunk(0)]
 }

@@ -15,7 +15,7 @@ pub spec fn Room.is_left_of(self, whole: Room, used: Int) -> Bool {
   }
 }
 
-pub fn Room.fits(self, chunks: Positive) -> Bool {
+pub fn Room.fits(self, chunks: Int) -> Bool {
   match self {
     :limited(free) => chunks <= free
     :unlimited => true
@@ -24,6 +24,10 @@ pub fn Room.fits(self, chunks: Positive) -> Bool {
 
 pub fn Room.less(self, chunks: Positive) -> Room {
   if self is :limited(free) { :limited(free - chunks) } else { :unlimited }
+}
+
+pub fn Room.more(self, chunks: Positive) -> Room {
+  if self is :limited(free) { :limited(free + chunks) } else { :unlimited }
 }
 
 // Sorts the most room first. Unlimited disks tie with each other.

@@ -80,7 +80,7 @@ pub fn survey(layout: Layout, peers: [Peer]) -> Picture {
     is_present: peers[node].standing is :present,
     is_retiring: peers[node].is_retiring,
     stored: peers[node].blocks.size,
-    room: room_left(layout.nodes[node].capacity, layout.blocks, peers[node].blocks),
+    room: room_left(layout.nodes[node].capacity, layout.blocks, peers[node].blocks.keys()),
   })
 
   Picture { hosts, blocks }

@@ -7,6 +7,7 @@ import ./event_log
 import ./output
 import ./scenario { Scenario }
 import ./timeline { Timeline }
+import ./usage { Usage }
 
 // Simulates a storage cluster that repairs lost copies, and shows which blocks were endangered.
 // Exits with 0 if every block is safe at the end, and with 1 if not.
@@ -28,14 +29,16 @@ fn read_scenario(options: Options) -> Scenario {
 fn run(take loaded: Scenario, is_logging: Bool, print: fn([u8]) fails io.Error) -> Bool {
   blocks = loaded.layout.blocks.size
   var cluster = Cluster.new(loaded), timeline = Timeline.new(blocks)
+  var usage = Usage.new(cluster)
   while not cluster.is_over() {
     step = cluster.step()
     timeline.record(cluster, step)
+    usage.record(cluster, step)
     if is_logging { print(event_log.lines(cluster.scenario.layout, step)) }
   }
 
   if is_logging { print("\n") }
-  print(output.results(cluster, timeline))
+  print(output.results(cluster, timeline, usage))
   timeline.ends_safe()
 }
 

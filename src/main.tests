@@ -417,3 +417,41 @@ test "the copy that's trimmed may be on a quiet node" with scenarios {
 
   expect_log(input, stdout)
 }
+
+test "the blocks with no room are named in the scenario's order, up to ten" with scenarios {
+  (count, names) = each(
+    (12, "k12, k11, k10, k9, k8, k7, k6, k5, k4, k3, ..."),
+    (10, "k10, k9, k8, k7, k6, k5, k4, k3, k2, k1"),
+  )
+  blocks = List.filled_by(
+    count,
+    at => "\{\"name\": \"k{count - at}\", \"on\": [\"a1\"], \"size\": 1000, \"copies\": 1}",
+  )
+  input = """
+    \{
+      "racks": [\{"name": "a", "nodes": ["a1"]}, \{"name": "b", "nodes": ["b1"]}],
+      "blocks": [{blocks.join(", ")}],
+      "events": [\{"at": 0, "action": "retire", "node": "a1"}],
+      "ticks": 20,
+      "capacities": \{"a1": 12000, "b1": 999},
+      "network": \{"min_delay": 1, "max_delay": 1}
+    }
+    """
+
+  stdout = """
+    No block was ever endangered.
+
+    Blocks after 20 ticks: {count} safe, 0 endangered, 0 unreachable, 0 lost.
+    Retiring node a1 still holds {count} copies.
+    Blocks with no room: {count} ({names}).
+
+    node  capacity  at start   peak  at end
+    a1       12000     {count}000  {count}000   {count}000
+    b1         999         0      0       0
+
+    """
+
+  with_tool(() => {
+    expect run_command("", input: input) == CommandResult { stdout }
+  })
+}

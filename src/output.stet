@@ -3,23 +3,20 @@ import unicode
 import ./cluster { Cluster }
 import ./layout { Layout }
 import ./timeline { Condition, Period, Reading, Timeline }
+import ./usage { Usage, blocks_with_no_room }
 
 const max_columns = 60
 const columns_per_label = 10
+const max_names = 10
 const legend = ". safe   1-9 or + endangered, with that many copies   0 unreachable   X lost"
 
-pub fn results(cluster: Cluster, timeline: Timeline) -> Text {
+pub fn results(cluster: Cluster, timeline: Timeline, usage: Usage) -> Text {
   layout = cluster.scenario.layout
   periods = timeline.periods()
-  if periods.is_empty() {
-    return "No block was ever endangered.\n\n{summary(cluster, timeline)}"
-  }
+  ending = summary(cluster, timeline) + no_room_line(cluster) + usage_table(layout, usage)
+  if periods.is_empty() { return "No block was ever endangered.\n\n{ending}" }
 
-  [
-    chart(layout, timeline, periods),
-    period_table(layout, periods),
-    summary(cluster, timeline),
-  ].join("\n")
+  [chart(layout, timeline, periods), period_table(layout, periods), ending].join("\n")
 }
 
 // Has a row for each block that was ever unsafe. A column shows the worst of its ticks, so even the
@@ -92,4 +89,23 @@ fn summary(cluster: Cluster, timeline: Timeline) -> Text {
   }
 
   text
+}
+
+fn no_room_line(cluster: Cluster) -> Text {
+  blocks = blocks_with_no_room(cluster)
+  if blocks.is_empty() { return "" }
+  var names = blocks.first_items(max_names).map(block => cluster.scenario.layout.blocks[block].name)
+  if blocks.size > max_names { names.push("...") }
+  "Blocks with no room: {blocks.size} ({names.join(", ")}).\n"
+}
+
+fn usage_table(layout: Layout, usage: Usage) -> Text {
+  if usage.disks.is_empty() { return "" }
+  var rows: List<List<Text>> = [["node", "capacity", "at start", "peak", "at end"]]
+  for node, disk in usage.disks {
+    name = layout.nodes[node].name
+    rows.push([name, "{disk.capacity}", "{disk.at_start}", "{disk.peak}", "{disk.at_end}"])
+  }
+
+  "\n{unicode.format_table(rows, [:left, :right, :right, :right, :right])}"
 }

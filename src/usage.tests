@@ -1,0 +1,52 @@
+import ./layout { Tick }
+import ./room { Room }
+import ./samples { one_block }
+import ./scenario { Action }
+
+// The block has three chunks and is on nodes 0 and 2. It doesn't fit on the `small` nodes.
+fn ending(
+  incidents: [(Tick, Action, NodeId)],
+  small: [NodeId],
+  ticks: Tick = 100,
+) -> (Usage, List<BlockId>) {
+  var scenario = one_block(incidents)
+  for id, edit node in scenario.layout.nodes {
+    node.capacity = Room.limited(if small.has(id) { 2 } else { 3 })
+  }
+
+  var cluster = Cluster.new(scenario)
+  var usage = Usage.new(cluster)
+  while cluster.now < ticks {
+    step = cluster.step()
+    usage.record(cluster, step)
+  }
+
+  (usage, blocks_with_no_room(cluster))
+}
+
+test "the start is before the first tick's wipe, and counts toward the peak" {
+  (usage, _) = ending([(0, :wipe, 0), (0, :power_off, 0)], [])
+  expect usage.disks[0] == DiskUsage { capacity: 3, at_start: 3, peak: 3, at_end: 0 }
+}
+
+test "an unfinished copy takes no room in the results" {
+  (usage, stuck) = ending([(0, :retire, 0)], [4, 5], ticks: each(1..=12))
+  expect usage.disks[1].peak == 0 and stuck.is_empty()
+}
+
+test "room is no use to a block in a rack that it has, or on a node that's down or retiring" {
+  expect ending([(0, :power_off, 0)], [1, 4, 5]).1 == [0]
+  expect ending([(0, :power_off, 0), (0, each(Action.disconnect, Action.retire), 1)], [4, 5]).1
+    == [0]
+}
+
+test "a block has room while any node that could give it a copy does" {
+  expect ending([(0, :power_off, 0)], [1, 4, 5], ticks: 1).1.is_empty()
+}
+
+test "a block isn't short of room if it lacks nothing, can't be read or has no node to go to" {
+  expect ending([], [1, 3, 4, 5]).1.is_empty()
+  expect ending([(0, :power_off, 0), (0, :disconnect, 2)], [1, 3, 4, 5]).1.is_empty()
+  expect ending([0, 1, 4, 5].map(node => (Tick(0), Action.power_off, NodeId(node))), [1, 4, 5]).1
+    .is_empty()
+}

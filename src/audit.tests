@@ -5,6 +5,7 @@ import ./failure_audit { check_failures, is_up, sent_between }
 import ./layout { Tick }
 import ./messages { Transfer }
 import ./placement { BlockId, NodeId }
+import ./room_audit { check_room, fit_on }
 import ./trim_audit { TrimAudit }
 
 pub type Audit {
@@ -21,6 +22,7 @@ pub fn Audit.step(edit self, edit cluster: Cluster) {
   before = cluster
   step = cluster.step()
   check_failures(before, cluster, step)
+  check_room(before, cluster, step)
   @check_standing(before, cluster, step)
   @trims.check(before, cluster, step, @heard_at)
   check_requests(before, cluster)
@@ -36,6 +38,11 @@ pub fn Audit.step(edit self, edit cluster: Cluster) {
   for id, machine in cluster.machines {
     expect machine.node.transfers.size <= cluster.scenario.layout.nodes[id].transfer_limit
     for block, _ in machine.node.downloads { expect not machine.node.blocks.has(block) }
+
+    // A copy that was dropped has to get all of its chunks again.
+    for block, _ in before.machines[id].node.downloads {
+      if not machine.node.downloads.has(block) { @chunks_arrived.swap_remove((block, id)) }
+    }
   }
 
   // The order of repairs is judged by the events, so none may start without one.
@@ -109,6 +116,12 @@ pub fn known_holders(cluster: Cluster, block: BlockId) -> List<NodeId> {
   })
 }
 
+// The blocks that the coordinator has to count against a node's capacity.
+fn promised(cluster: Cluster, running: [Transfer], node: NodeId) -> List<BlockId> {
+  cluster.coordinator.peers[node].blocks.keys()
+    + running.filter(each => each.target == node).map(each => each.block)
+}
+
 fn could_start(cluster: Cluster, running: [Transfer], block: BlockId) -> Bool {
   peers = cluster.coordinator.peers
   free = nodes_where(cluster, node => {
@@ -124,7 +137,10 @@ fn could_start(cluster: Cluster, running: [Transfer], block: BlockId) -> Bool {
     is_open = peers[node].standing == :present and not peers[node].is_retiring
     helps = planned.size < cluster.scenario.layout.blocks[block].need.copies
       or racks_of(cluster, planned + [node]) > racks_of(cluster, planned)
-    is_open and helps and not planned.has(node)
+    is_open
+      and helps
+      and not planned.has(node)
+      and fit_on(cluster, node, promised(cluster, running, node) + [block])
   })
 }
 
@@ -133,6 +149,10 @@ fn could_start(cluster: Cluster, running: [Transfer], block: BlockId) -> Bool {
 fn check_priority(cluster: Cluster, step: Step) {
   if cluster.coordinator.peers.any(peer => peer.standing == :awaited) { return }
   transfers = cluster.coordinator.transfers
+  for each in transfers {
+    expect fit_on(cluster, each.target, promised(cluster, transfers, each.target))
+  }
+
   started = step.events.count(event => event is :decided(:started(_, _)))
   for block in 0..cluster.scenario.layout.blocks.size {
     expect not could_start(cluster, transfers, block)
@@ -149,7 +169,7 @@ fn check_priority(cluster: Cluster, step: Step) {
 
 // For a cluster that has been left in peace. Each block that can still be read has exactly the
 // copies that it needs, none on a retiring node, or else is as near to that as the remaining nodes
-// allow.
+// and their room allow.
 pub fn check_settled(cluster: Cluster) {
   expect cluster.coordinator.transfers.is_empty()
   up = nodes_where(cluster, node => is_up(cluster.machines[node]))
@@ -158,8 +178,12 @@ pub fn check_settled(cluster: Cluster) {
     holders = up.filter(node => cluster.machines[node].node.blocks.has(id))
     if holders.is_empty() { continue }
     kept = holders.filter(node => staying.has(node))
-    expect kept.size >= min(block.need.copies, staying.size)
-    expect racks_of(cluster, kept) >= min(block.need.racks, racks_of(cluster, staying))
-    if is_enough(cluster, id, staying) { expect holders.size == block.need.copies }
+    open = staying.filter(node => {
+      kept.has(node) or fit_on(cluster, node, cluster.machines[node].node.blocks.keys() + [id])
+    })
+
+    expect kept.size >= min(block.need.copies, open.size)
+    expect racks_of(cluster, kept) >= min(block.need.racks, racks_of(cluster, open))
+    if is_enough(cluster, id, open) { expect holders.size == block.need.copies }
   }
 }

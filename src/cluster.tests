@@ -1,7 +1,7 @@
 import ./audit { Audit, check_settled }
 import ./network { Conditions }
 import ./samples { one_block }
-import ./storms { storm }
+import ./storms { cramped_storm, storm }
 
 fn Cluster.run_until(edit self, end: Tick) -> ignorable List<Event> {
   var events = List<Event>()
@@ -163,6 +163,32 @@ test "every rule holds through a storm, and the cluster settles after it" (seed:
   _ = weather(storm(seed))
 }
 
+test "every rule holds through a storm on cramped disks, and what has room is repaired" (
+  seed: Int,
+) {
+  set_time_limit(120s)
+  _ = weather(cramped_storm(seed))
+}
+
+test "cramped storms make nodes wait for room, and drop canceled copies" {
+  var waits = 0, drops = 0
+  for seed in 0..40 {
+    var cluster = Cluster.new(cramped_storm(seed))
+    while not cluster.is_over() {
+      before = cluster.machines
+      _ = cluster.step()
+      for id, machine in cluster.machines {
+        node = machine.node
+        present = node.blocks.keys() + node.downloads.keys()
+        waits += node.transfers.count(each => each.target == id and not present.has(each.block))
+        drops += before[id].node.downloads.count((block, _) => not present.has(block))
+      }
+    }
+  }
+
+  expect waits > 10 and drops > 10
+}
+
 type Patience = Int where 20 <= it <= 120
 
 // Nodes are quiet here for long before they're missing.
@@ -175,7 +201,8 @@ type Delay = Int where 1 <= it <= 30
 
 // `weather` settles on a fast network. Here a reply may take many rounds, to the very end.
 test "the cluster settles on a network that stays slow" (seed: Int, delay: Delay) {
-  stormy = storm(seed)
+  set_time_limit(120s)
+  stormy = each(storm(seed), cramped_storm(seed))
   var cluster = Cluster.new(Scenario {
     ..stormy,
     missing_after: stormy.report_every + 4,
@@ -189,7 +216,7 @@ test "the cluster settles on a network that stays slow" (seed: Int, delay: Delay
 // Nodes are often quiet here, to the very end, but those that are up are never missing.
 test "the cluster settles on a network that stays lossy, when missing_after is high" (seed: Int) {
   set_time_limit(120s)
-  stormy = storm(seed)
+  stormy = each(storm(seed), cramped_storm(seed))
   var cluster = Cluster.new(Scenario {
     ..stormy,
     missing_after: 100 * stormy.report_every,

@@ -67,3 +67,28 @@ pub fn storm(seed: Int) -> Scenario {
     seed,
   }
 }
+
+// A storm with more to repair, in which most disks are nearly full.
+pub fn cramped_storm(seed: Int) -> Scenario {
+  var made = storm(seed), rng = random.new(~seed)
+  for id in 0..rng.between(4, 8) {
+    need = Need { copies: 2, racks: rng.between(1, 2) }
+    made.layout.blocks.push(BlockSpec { name: "c{id}", chunks: rng.between(1, 5), need })
+    made.placed_on.push([rng.below(made.layout.nodes.size)])
+  }
+
+  var held = List.filled(made.layout.nodes.size, 0)
+  for block, nodes in made.placed_on {
+    for node in nodes { held[node] += made.layout.blocks[block].chunks }
+  }
+
+  for id, edit node in made.layout.nodes {
+    if rng.below(8) > 0 { node.capacity = :limited(max(held[id] + rng.below(8), 1)) }
+  }
+
+  // A node has to wait only if a copy is canceled while the news that it finished is on its way.
+  made.missing_after = made.report_every + rng.between(2, 4)
+  delay = rng.between(1, 8)
+  made.network = Conditions { ..made.network, min_delay: delay, max_delay: delay + rng.below(6) }
+  made
+}

@@ -1,7 +1,11 @@
+import ./audit { nodes_where }
+import ./failure_audit { is_up }
 import ./layout { Tick }
 import ./room { Room }
+import ./room_audit { fit_on, size_of }
 import ./samples { one_block }
 import ./scenario { Action }
+import ./storms { cramped_storm }
 
 // The block has three chunks and is on nodes 0 and 2. It doesn't fit on the `small` nodes.
 fn ending(
@@ -49,4 +53,49 @@ test "a block isn't short of room if it lacks nothing, can't be read or has no n
   expect ending([(0, :power_off, 0), (0, :disconnect, 2)], [1, 3, 4, 5]).1.is_empty()
   expect ending([0, 1, 4, 5].map(node => (Tick(0), Action.power_off, NodeId(node))), [1, 4, 5]).1
     .is_empty()
+}
+
+fn held_on(cluster: Cluster, node: NodeId) -> List<BlockId> {
+  cluster.machines[node].node.blocks.keys()
+}
+
+fn is_stuck(cluster: Cluster, block: BlockId) -> Bool {
+  layout = cluster.scenario.layout
+  need = layout.blocks[block].need
+  up = nodes_where(cluster, node => is_up(cluster.machines[node]))
+  staying = up.filter(node => not cluster.coordinator.peers[node].is_retiring)
+  kept = staying.filter(node => held_on(cluster, node).has(block))
+  racks = Set.of(kept.map(node => layout.nodes[node].rack))
+  helpers = staying.filter(node => {
+    adds_a_rack = racks.size < need.racks and not racks.has(layout.nodes[node].rack)
+    not kept.has(node) and (kept.size < need.copies or adds_a_rack)
+  })
+
+  up.any(node => held_on(cluster, node).has(block))
+    and helpers.size > 0
+    and helpers.all(node => not fit_on(cluster, node, held_on(cluster, node) + [block]))
+}
+
+test "the results match a recount of the disks after every tick of a storm" (seed: Int) {
+  set_time_limit(120s)
+  var cluster = Cluster.new(cramped_storm(seed))
+  var usage = Usage.new(cluster)
+  limited = nodes_where(cluster, node => cluster.scenario.layout.nodes[node].capacity != :unlimited)
+  var history = limited.map(node => List.filled(1, size_of(cluster, held_on(cluster, node))))
+  while not cluster.is_over() {
+    step = cluster.step()
+    usage.record(cluster, step)
+    expect usage.disks.keys() == limited
+    for at, node in limited {
+      history[at].push(size_of(cluster, held_on(cluster, node)))
+      (disk, held) = (usage.disks[node], history[at])
+      expect cluster.scenario.layout.nodes[node].capacity == :limited(disk.capacity)
+      expect disk.at_start == held[0] and disk.peak == held.max() and disk.at_end == held.last()
+    }
+
+    stuck = blocks_with_no_room(cluster)
+    for block in 0..cluster.scenario.layout.blocks.size {
+      expect stuck.has(block) == is_stuck(cluster, block)
+    }
+  }
 }

@@ -40,34 +40,34 @@ pub fn Usage.record(edit self, cluster: Cluster, step: Step) {
   }
 }
 
-// In the scenario's order.
+// The blocks that can be read, and that some nodes could give a copy or a rack that they lack, but
+// that fit on none of those. They're in the scenario's order.
 pub fn blocks_with_no_room(cluster: Cluster) -> List<BlockId> {
   layout = cluster.scenario.layout
-  if layout.nodes.all(node => node.capacity is :unlimited) { return [] }
-  List.filled_by(layout.blocks.size, id => BlockId(id)).filter(block => has_no_room(cluster, block))
-}
-
-// The block can be read, and some nodes could give it a copy or a rack that it lacks, but it fits
-// on none of them.
-fn has_no_room(cluster: Cluster, block: BlockId) -> Bool {
-  layout = cluster.scenario.layout
-  var is_readable = false, staying = List<Site>(), others = List<Site>()
+  var is_readable = List.filled(layout.blocks.size, false)
+  var staying = List.filled(layout.blocks.size, List<Site>()), open = List<Site>()
   for node, machine in cluster.machines {
     if not machine.is_reachable() { continue }
-    is_held = machine.node.blocks.has(block)
-    if is_held { is_readable = true }
+    for block in machine.node.blocks { is_readable[block] = true }
     if cluster.coordinator.peers[node].is_retiring { continue }
     site = Site { node, rack: layout.nodes[node].rack }
-    if is_held { staying.push(site) } else { others.push(site) }
+    open.push(site)
+    for block in machine.node.blocks { staying[block].push(site) }
   }
 
-  need = layout.blocks[block].need
-  if not is_readable or need.is_met_by(staying) { return false }
-  if staying.size >= need.copies {
-    others.retain(other => not staying.any(site => site.rack == other.rack))
+  // With the most room first, a block fits somewhere only if it fits on the first that would help.
+  open.sort_by(site => cluster.machines[site.node].node.room.tightness())
+  var stuck = List<BlockId>()
+  for id, block in layout.blocks {
+    copies = staying[id]
+    if not is_readable[id] or block.need.is_met_by(copies) { continue }
+    lacks_a_copy = copies.size < block.need.copies
+    best = open.first_where(site => {
+      copies.all(held => if lacks_a_copy { held.node != site.node } else { held.rack != site.rack })
+    }) else continue
+
+    if not cluster.machines[best.node].node.room.fits(block.chunks) { stuck.push(id) }
   }
 
-  chunks = layout.blocks[block].chunks
-  not others.is_empty()
-    and not others.any(site => cluster.machines[site.node].node.room.fits(chunks))
+  stuck
 }

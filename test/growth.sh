@@ -7,7 +7,8 @@ ulimit -t 30
 # Three racks, and blocks that start on n0 alone and need a copy in a second rack.
 # The arguments are awk's, and change the defaults below.
 scenario() {
-  awk -v nodes=3 -v blocks=1 -v size=1 -v limit=2 -v ticks=60 -v retire=0 -v cuts=0 "$@" 'BEGIN {
+  awk -v nodes=3 -v blocks=1 -v size=1 -v limit=2 -v ticks=60 -v retire=0 -v cuts=0 \
+    -v capacity=0 "$@" 'BEGIN {
     printf "{\"ticks\": %d, \"transfer_limit\": %d, \"racks\": [", ticks, limit
     for (rack = 0; rack < 3; rack++) {
       printf "%s{\"name\": \"r%d\", \"nodes\": [\"n%d\"", (rack ? "," : ""), rack, rack
@@ -27,7 +28,7 @@ scenario() {
       printf ",{\"at\": %d, \"action\": \"power_%s\", \"node\": \"n0\"}", at, (at % 2 ? "on" : "off")
     }
 
-    printf "]}"
+    printf "]%s}", (capacity ? ", \"capacity\": " capacity : "")
   }'
 }
 
@@ -42,3 +43,4 @@ ends_safe -v blocks=100000 -v limit=1000000 -v retire=1  # deletions at once
 ends_safe -v nodes=100000
 ends_safe -v size=500000 -v ticks=500100
 ends_safe -v cuts=200000 -v ticks=400100                 # failures, and periods of danger
+ends_safe -v blocks=100000 -v limit=1000000 -v retire=1 -v capacity=100000  # disks that fill exactly

@@ -37,3 +37,12 @@ tail -n 2 out | diff expected -
 # Just the blocks that had a copy in the dark rack were endangered, once each, and from tick 10.
 test "$(grep -c ' endangered$' out)" = "$(grep -o '"on": [^]]*"n0' scenario.json | grep -c .)"
 test "$(awk '/ endangered$/ && $2 != 10' out)" = ""
+
+# Each node starts with 1,200 chunks. With the rack dark for good, the other 90 can't hold it all,
+# so they fill to the brim and no further. So does n10, before it retires.
+sed 's/"ticks"/"capacity": 1250, "ticks"/; s/power_on/power_off/' scenario.json > cramped.json
+code=0
+"$PROGRAM" cramped.json > out || code=$?
+test "$code" = 1
+grep -q '^Blocks with no room: [0-9]* (.*, \.\.\.)\.$' out
+test "$(grep -c '^n[0-9]* *1250 *[0-9]* *1250 *1250$' out)" = 90

@@ -5,7 +5,7 @@ import ./coordinator { Coordinator, Decision, can_lose }
 import ./failure_rules {
   are_senders_up, has_effect, has_had, is_result_of, is_up, respects_failures,
 }
-import ./layout { Tick }
+import ./layout { Tick, total_size }
 import ./network { Message, Network }
 import ./node { Node }
 import ./placement { BlockId, NodeId, meets }
@@ -77,6 +77,13 @@ pub type Cluster {
     are_chunks_allowed(old @machines, old @network, @network)
   }
 
+  // Each node goes by the scenario's capacity and sizes.
+  claim every id, machine in @machines {
+    id < @scenario.layout.nodes.size
+      and machine.node.capacity == @scenario.layout.nodes[id].capacity
+      and identical(machine.node.specs.value, @scenario.layout.blocks)
+  }
+
   // No unfinished copy outlasts a power cut.
   claim every machine in @machines { machine.is_powered or machine.node.downloads.is_empty() }
 
@@ -106,6 +113,17 @@ pub proof fn trims_leave_enough(cluster: Cluster, block: BlockId) {
   claim every site in trim.confirmed(layout, block) {
     site.rack == layout.nodes[site.node].rack
       and (cluster.machines[site.node].node.blocks.has(block) or has_had(done, site.node, :wipe))
+  }
+}
+
+// At any time, a node's finished and unfinished copies are within the capacity that it was given.
+pub proof fn no_disk_overflows(cluster: Cluster, id: NodeId) {
+  require id < cluster.machines.size
+
+  spec layout = cluster.scenario.layout
+  spec node = cluster.machines[id].node
+  claim if layout.nodes[id].capacity is :limited(capacity) {
+    total_size(layout.blocks, node.blocks.keys() + node.downloads.keys()) <= capacity
   }
 }
 

@@ -109,27 +109,108 @@ fn Node.is_waiting(self, transfer: Transfer) -> Bool {
   @is_fetching(transfer) and not @downloads.has(transfer.block)
 }
 
+// The blocks that it's ordered to fetch. Any other unfinished copy is canceled.
+fn Node.wanted(self) -> Set<BlockId> {
+  claim every block: BlockId {
+    result.has(block) == any transfer in @transfers.keys() {
+      transfer.block == block and transfer.target == @id and not @blocks.has(block)
+    }
+  }
+
+  Set.of(
+    @transfers.keys().filter(transfer => @is_fetching(transfer)).map(transfer => transfer.block)
+  )
+}
+
+// What it would hold without its canceled copies.
+spec fn Node.used_for(self, wanted: Set<BlockId>) -> Int {
+  total_size(@specs.value, @blocks.keys())
+    + total_size(@specs.value, @downloads.keys().filter(block => wanted.has(block)))
+}
+
 // Begins each copy that fits, in the order they were started. The canceled copies are dropped only
 // if that makes one fit.
 fn Node.begin_copies(edit self) {
+  claim identical(self, Node { ..old self, downloads: @downloads })
+  claim every block, download in @downloads {
+    identical((old @downloads).get(block), some(download)) or any transfer in @transfers.keys() {
+      transfer.block == block
+        and transfer.chunks == download.chunks
+        and download.received.is_empty()
+    }
+  }
+
+  // A canceled copy never keeps another waiting, and no other kind is dropped.
+  spec ordered = (old self).wanted()
+  claim every transfer in @transfers.keys() {
+    if @is_waiting(transfer) {
+      not @capacity.holds(@used_for(ordered) + total_size(@specs.value, [transfer.block]))
+    }
+  }
+
+  claim every block, download in old @downloads {
+    if ordered.has(block) { identical(@downloads.get(block), some(download)) }
+  }
+
   if not @transfers.any(transfer => @is_waiting(transfer)) { return }
-  fetching = @transfers.keys().filter(transfer => @is_fetching(transfer))
-  wanted = Set.of(fetching.map(transfer => transfer.block))
+  wanted = @wanted()
   begun = @downloads.keys()
   var free = room_left(@room, @specs.value, begun)
   var free_if_dropped = room_left(@room, @specs.value, begun.filter(block => wanted.has(block)))
-  for transfer in fetching {
+  transfers = @transfers.keys()
+  for at, transfer in transfers {
+    invariant every block, download in @downloads {
+      identical((old @downloads).get(block), some(download)) or any each in transfers {
+        each.block == block and each.chunks == download.chunks and download.received.is_empty()
+      }
+    }
+
+    invariant every block, download in old @downloads {
+      if wanted.has(block) { identical(@downloads.get(block), some(download)) }
+    }
+
+    invariant free.is_left_of(@room, total_size(@specs.value, @downloads.keys()))
+    invariant free_if_dropped.is_left_of(@capacity, @used_for(wanted))
+    invariant free.holds(0)
+    invariant every earlier in transfers[..at] {
+      if @is_waiting(earlier) {
+        not free_if_dropped.holds(total_size(@specs.value, [earlier.block]))
+      }
+    }
+
     chunks = @specs.value[transfer.block].chunks
-    if @downloads.has(transfer.block) or not free_if_dropped.fits(chunks) { continue }
+    if not @is_waiting(transfer) or not free_if_dropped.fits(chunks) { continue }
     if not free.fits(chunks) {
-      @downloads.retain((block, _) => wanted.has(block))
+      drop_canceled(edit @downloads, wanted)
       free = free_if_dropped
     }
 
+    spec others = @downloads.keys()
     @downloads[transfer.block] = Download.new(transfer.chunks)
+    prove @downloads.keys() == others + [transfer.block]
     free = free.less(chunks)
     free_if_dropped = free_if_dropped.less(chunks)
   }
+}
+
+fn drop_canceled(edit downloads: Map<BlockId, Download>, wanted: Set<BlockId>) {
+  claim downloads.keys() == (old downloads).keys().filter(block => wanted.has(block))
+  claim every block: BlockId {
+    identical(
+      downloads.get(block),
+      if wanted.has(block) { (old downloads).get(block) } else { none },
+    )
+  }
+
+  proof keys_of_wanted(downloads.entry_list(), wanted)
+  downloads.retain((block, _) => wanted.has(block))
+}
+
+proof fn keys_of_wanted(entries: [MapEntry<BlockId, Download>], wanted: Set<BlockId>) {
+  claim entries.filter(entry => wanted.has(entry.key)).map(entry => entry.key)
+    == entries.map(entry => entry.key).filter(block => wanted.has(block))
+
+  if entries.size > 0 { keys_of_wanted(entries[..entries.size - 1], wanted) }
 }
 
 // Called once a tick. Asks for one chunk of each copy that this node is fetching and has room for.

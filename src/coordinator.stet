@@ -233,6 +233,9 @@ fn schedule(edit plan: Plan, under_way: [Transfer], edit decisions: List<Decisio
   }
 
   for transfer in under_way {
+    // The proof goes through without this, but only by a much longer search.
+    invariant every at, kept in plan.transfers { can_start(plan.known, plan.transfers[..at], kept) }
+
     if plan.carry_over(transfer) { continue }
     has_arrived = plan.known.blocks[transfer.block].is_on(transfer.target)
     decisions.push(if has_arrived { :finished(transfer) } else { :canceled(transfer) })

@@ -50,6 +50,8 @@ It's a JSON object, like [the example](examples/rack-outage.json). Times are in 
 | `ticks` | | How long to run. |
 | `transfer_limit` | 2 | How many transfers a node takes part in at once, sending or receiving. Each asks for one chunk a tick. |
 | `transfer_limits` | none | Other limits for some nodes, as in `{"e1": 4}`. |
+| `capacity` | unlimited | Each node's size in chunks. It's at least 1, and no node may start with more than it can hold. |
+| `capacities` | none | Other capacities for some nodes, as in `{"e1": 400}`, with or without `capacity`. |
 | `report_every` | 5 | The time between a node's reports, and between the coordinator's rounds of orders. |
 | `missing_after` | 20 | How long a node may be silent before its copies stop counting. |
 | `network` | | May have `min_delay` (1), `max_delay` (2), `loss_percent` (0) and `duplicate_percent` (0). |
@@ -61,6 +63,26 @@ It's a JSON object, like [the example](examples/rack-outage.json). Times are in 
 | `disconnect`, `reconnect` | The node is cut off from all others, and loses nothing. |
 | `wipe` | The node loses all of its copies. |
 | `retire` | The node's copies are replaced elsewhere, and then deleted. |
+
+## When disks fill up
+
+If any node has a capacity, the results end like this. They go by the finished copies that are really on
+the disks, and have no say in the exit code.
+
+```
+Blocks with no room: 2 (x, y).
+
+node  capacity  at start  peak  at end
+c1           5         4     4       3
+```
+
+A block has no room if, at the end, it has a reachable copy, and some reachable nodes that aren't retiring
+could give it a copy or a rack that it lacks, but it fits on none of them. What it lacks goes by its
+reachable copies on nodes that aren't retiring. The line names the first ten, and is left out if there are
+none. The table has each node with a capacity, whether up or down. `peak` is the most that it held at the
+start or at the end of any tick.
+
+Copies aren't moved to make room, so a block can be stuck though another arrangement would fit.
 
 ## How it works
 
@@ -75,6 +97,10 @@ it is outstanding. It's *confirmed* if that report was written after a surplus w
 isn't *quiet*. A node is quiet once no new report from it has arrived for four times `report_every` ticks,
 however high `missing_after` is. A node can still fail after it confirms, and its word stands until it's
 quiet, is missing or reports again. That's why `backups` is endangered at tick 201 above.
+
+The coordinator works out each node's free room from its newest report, so a deletion frees room only
+once it's reported, and a node may be told to fetch more than it can hold. The node then drops its
+canceled copies if that's enough, and otherwise waits. Neither shows in the log.
 
 The cluster is only sure to settle where each node's reports arrive less than `missing_after` apart. On a
 lossier network, healthy nodes keep seeming missing, so repairs start over and extras keep being made
@@ -107,6 +133,11 @@ These hold however messages are delayed, lost, repeated or reordered.
   could start. A transfer that's under way keeps its place only while it's needed and possible.
 - **Transfer limits.** No node ever has more transfers than its limit, and it asks for, sends and
   takes chunks only for those.
+- **Capacity.** A node's finished and unfinished copies, each at its whole size, never exceed its capacity.
+  That they fit at the start is checked as each run begins. A transfer is started or kept only if it fits
+  beside the blocks in its target's newest report and the round's earlier transfers to it.
+- **Canceled copies.** When a node begins its copies, it leaves one waiting only if that wouldn't fit even
+  without the canceled ones, and it drops none that it's still ordered to fetch.
 - **Failures.** Each failure and retirement happens at its tick, and no node is off, disconnected or
   retiring without one. A power cut loses a node's unfinished copies and keeps the rest, a wipe loses
   both, and a disconnection neither. While a node is off or disconnected, it sends nothing and no message
@@ -123,7 +154,7 @@ The proofs stop in these places:
 - The claims on what may be sent, or may change a disk, cover the parts of a tick. They take it that the
   few lines of `step` and `exchange_messages` only call those parts.
 - They cover calls that return. Indexes and arithmetic that the compiler can't prove safe, and the
-  `require` lines in `survey` and the timeline, are checked at run time.
+  `require` lines in `survey`, `Node.new` and the timeline, are checked at run time.
 
 The claims that span the network are in `src/cluster.stet`, and their terms in `src/*_rules.stet` and
 `src/trim_history.stet`.
@@ -135,9 +166,11 @@ repeated messages (`src/*audit.tests`):
 
 - that a trim relies on a wiped copy only while the news of that may still be on its way
 - that a silent node goes missing on time, and that no disk changes without a line in the log
-- that once failures stop, blocks are repaired, extras are trimmed and retiring nodes are emptied, even
-  where nodes are often quiet
+- that once failures stop, blocks are repaired, extras are trimmed and retiring nodes are emptied, as far
+  as there's room, even where nodes are often quiet
 - which block, source, target or surplus copy is chosen when several would do
+- that a node begins its copies in order, and drops the canceled ones all together and only when it must
+- the blocks with no room, and the table of disks
 - the timeline, the network's delays and losses, reading a scenario, the output, the exit codes, and
   that a seed repeats its run
 

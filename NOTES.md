@@ -2,7 +2,10 @@
 
 ## Open questions about the spec
 
-None.
+- What should a resize do when the node holds more than the new capacity? The ticket lets a capacity
+  shrink and has the node keep its data, which together would break rule 9. So that resize can't be
+  carried out, and is logged as such. Unfinished copies are taken to be data too, even canceled ones, so
+  a resize can fail though the finished copies would fit. Should it drop the unfinished ones instead?
 
 ## Rules that must always hold
 
@@ -12,15 +15,15 @@ None.
 2. An unfinished copy never counts as a copy.
 3. Among repairs that can start, the block with the fewest known copies goes first.
 4. No node takes part in more transfers at once than its limit, which covers both sending and receiving.
-5. Once failures stop, every block that still has a reachable copy gets back to its required copies
-   and racks, extras are removed and retiring nodes are emptied, if enough nodes and racks with room
-   for it are left. A canceled copy never stands in the way.
+5. Once failures and resizes stop, every block that still has a reachable copy gets back to its required
+   copies and racks, extras are removed and retiring nodes are emptied, if enough nodes and racks with
+   room for it are left, even if it was stuck before. A canceled copy never stands in the way of that.
    This is required only where each node's reports arrive less than `missing_after` apart.
 6. The timeline shows what was really on the nodes, and not what the coordinator believed.
 7. The same scenario and seed always give the same run.
 8. Being quiet changes nothing in a run whose `missing_after` is at most four times its `report_every`.
 9. A node's finished and unfinished copies never exceed its capacity, however late, repeated or out of
-   order the messages are.
+   order the messages are, and however it's resized.
 10. Room changes nothing in the run or the output of a scenario that has no capacities.
 
 ## Other rules
@@ -31,9 +34,12 @@ None.
   goes missing, its source loses the block, its target retires, the block no longer needs it or it no
   longer fits. The target keeps the chunks that arrived until it needs their room, and goes on from
   them if it's told to fetch that block again.
-- A node's free room is its capacity, less the blocks in its newest report, less the whole size of each
-  transfer to it that the round has kept or started so far. Transfers under way are weighed first, in
-  the order they started. Unlimited nodes have more than any other, and tie with each other.
+- A node's free room is the capacity in its newest report, less the blocks in that report, less the whole
+  size of each transfer to it that the round has kept or started so far. Transfers under way are weighed
+  first, in the order they started. Unlimited nodes have more than any other, and tie with each other.
+- A resize is carried out just when its node is on and connected, and its finished and unfinished copies
+  fit in the new capacity. An exact fit will do, a copy that's ordered but not begun takes no room, and
+  a retiring node can be resized. The new capacity outlasts a power cut and a wipe.
 - A repair starts only if the block fits in its target's free room, and an exact fit will do. A block
   that fits nowhere holds up no other.
 - An unfinished copy takes up its whole size from when its node first asks for a chunk, until it's

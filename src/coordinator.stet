@@ -101,6 +101,7 @@ spec fn only_adds_deletions(before: [Peer], after: [Peer], round: Round) -> Bool
   after.size == before.size and every node, was in before {
     now = after[node]
     identical(now.blocks, was.blocks)
+      and now.capacity == was.capacity
       and now.sequence == was.sequence
       and now.obeyed == was.obeyed
       and now.heard_at == was.heard_at

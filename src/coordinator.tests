@@ -16,7 +16,8 @@ fn Coordinator.hear_from(edit self, now: Tick, holders: [NodeId], empty: [NodeId
   for node in holders + empty {
     blocks: List<BlockId> = if holders.has(node) { [0] } else { [] }
     sequence = @peers[node].sequence + 1
-    _ = @hear(Report { node, sequence, obeyed: @round, blocks: Set.of(blocks) }, now)
+    capacity = @layout.nodes[node].capacity
+    _ = @hear(Report { node, sequence, obeyed: @round, blocks: Set.of(blocks), capacity }, now)
   }
 }
 
@@ -63,13 +64,16 @@ test "a repair is canceled when the missing copy returns" {
   coordinator.hear_from(9, holders: [0], empty: [2, 3])
   expect coordinator.check_silence(10) == [1]
   _ = coordinator.run_round(10)
-  expect coordinator.hear(Report { node: 1, sequence: 1, obeyed: 0, blocks: Set.of([0]) }, 11)
+  expect coordinator.hear(
+    Report { node: 1, sequence: 1, obeyed: 0, blocks: Set.of([0]), capacity: :unlimited },
+    11,
+  )
   expect coordinator.run_round(11).decisions == [:canceled(transfer(0, 2))]
 }
 
 test "a repeat of an old report doesn't bring a missing node back" {
   var coordinator = four_nodes()
-  report = Report { node: 0, sequence: 1, obeyed: 0, blocks: Set.of([0]) }
+  report = Report { node: 0, sequence: 1, obeyed: 0, blocks: Set.of([0]), capacity: :unlimited }
   _ = coordinator.hear(report, 0)
   expect coordinator.check_silence(10).has(0)
   expect not coordinator.hear(report, 11) and coordinator.peers[0].standing == :missing
@@ -100,7 +104,10 @@ fn while_trimming() -> Coordinator {
 test "a copy that's being deleted doesn't count, though a late report lists it" {
   var coordinator = while_trimming()
   for now in 2..6 {
-    _ = coordinator.hear(Report { node: 0, sequence: now + 1, obeyed: 1, blocks: Set.of([0]) }, now)
+    _ = coordinator.hear(
+      Report { node: 0, sequence: now + 1, obeyed: 1, blocks: Set.of([0]), capacity: :unlimited },
+      now,
+    )
     coordinator.hear_from(now, holders: [1, 2], empty: [3])
     expect coordinator.next_trims(now).is_empty()
   }
@@ -139,7 +146,7 @@ test "a repeated or overtaken report doesn't end a node's quiet" {
   var coordinator = Coordinator.new(four_nodes().layout, report_every: 5, missing_after: 200)
   coordinator.hear_from(0, holders: [0, 1, 2], empty: [3])
   expect coordinator.next_trims(0).is_empty()
-  report = Report { node: 2, sequence: 3, obeyed: 1, blocks: Set.of([0]) }
+  report = Report { node: 2, sequence: 3, obeyed: 1, blocks: Set.of([0]), capacity: :unlimited }
   _ = coordinator.hear(report, 5)
 
   coordinator.hear_from(24, holders: [0, 1], empty: [3])
@@ -176,7 +183,10 @@ test "a trim goes by the room that's left once the round's repairs are planned" 
   _ = coordinator.run_round(0)
 
   coordinator.hear_from(1, holders: [0, 1, 2], empty: [])
-  _ = coordinator.hear(Report { node: 3, sequence: 2, obeyed: 1, blocks: Set.of([1]) }, 1)
+  _ = coordinator.hear(
+    Report { node: 3, sequence: 2, obeyed: 1, blocks: Set.of([1]), capacity: :unlimited },
+    1,
+  )
   expect coordinator.run_round(5).decisions == [
     :started(Transfer { block: 1, chunks: 5, source: 3, target: 1 }, 1),
     :trimmed(Deletion { block: 0, node: 1 }),

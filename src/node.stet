@@ -61,11 +61,18 @@ pub fn Node.new(
 
 pub fn Node.report(edit self) -> Report {
   claim result.node == @id and result.blocks == @blocks and result.obeyed == @obeyed
+  claim result.capacity == @capacity
   claim result.sequence == @reports_written == old @reports_written + 1
   claim identical(self, Node { ..old self, reports_written: @reports_written })
 
   @reports_written += 1
-  Report { node: @id, sequence: @reports_written, obeyed: @obeyed, blocks: @blocks }
+  Report {
+    node: @id,
+    sequence: @reports_written,
+    obeyed: @obeyed,
+    blocks: @blocks,
+    capacity: @capacity,
+  }
 }
 
 // Returns the blocks that it deleted. Orders that were overtaken or repeated are ignored, so once a

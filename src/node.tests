@@ -35,7 +35,8 @@ test "a copy is reported only when its last chunk has arrived" {
   expect not target.receive(chunk(1))
   expect target.report().blocks.is_empty()
   expect target.receive(chunk(0))
-  expect target.report() == Report { node: 1, sequence: 2, obeyed: 1, blocks: Set.of([7]) }
+  expect target.report()
+    == Report { node: 1, sequence: 2, obeyed: 1, blocks: Set.of([7]), capacity: :unlimited }
   expect target.requests().is_empty() and not target.receive(chunk(0))
 }
 

@@ -2,6 +2,7 @@
 import ./layout { Tick }
 import ./messages { Report, Round }
 import ./placement { BlockId, Positive }
+import ./room { Room }
 
 // A node is awaited until its first report arrives, or it has been silent long enough to be
 // missing.
@@ -16,14 +17,17 @@ pub type Peer {
   pub readonly sequence: Size = 0,
   pub readonly obeyed: Round = 0,
   pub readonly blocks: Set<BlockId> = Set(),
+  pub readonly capacity: Room = :limited(0),
 
   // The copies that it was told to delete, and in which round. Such a copy may vanish at any
   // moment, so it doesn't count until a report shows what became of those orders.
   pub readonly deleting: Map<BlockId, Round> = Map(),
 }
-  // Only a newer report changes what the node is thought to hold, or settles a deletion.
+  // Only a newer report changes what the node is thought to hold or have room for, or settles a
+  // deletion.
   claim every method {
-    @sequence > old @sequence or (@blocks == old @blocks and @obeyed == old @obeyed)
+    @sequence > old @sequence
+      or (@blocks == old @blocks and @capacity == old @capacity and @obeyed == old @obeyed)
   }
   claim every method {
     every block, round in old @deleting { round <= @obeyed or @deleting.has(block) }
@@ -46,6 +50,7 @@ pub fn Peer.hear(edit self, take report: Report, now: Tick) {
     identical(self, old self)
   } else {
     @blocks == (old report).blocks
+      and @capacity == (old report).capacity
       and @obeyed == (old report).obeyed
       and @sequence == (old report).sequence
       and @standing == :present
@@ -62,6 +67,7 @@ pub fn Peer.hear(edit self, take report: Report, now: Tick) {
   @heard_at = now
   @sequence = report.sequence
   @obeyed = report.obeyed
+  @capacity = report.capacity
   @blocks = take report.blocks
 }
 

@@ -10,7 +10,7 @@ pub data Host {
   is_present: Bool,
   is_retiring: Bool,
   stored: Size,  // How many blocks it last reported.
-  room: Room,    // What those leave of its capacity, even if some are being deleted.
+  room: Room,    // What those leave of its reported capacity, even if some are being deleted.
 }
 
 // A finished copy on a node that's present.

@@ -52,7 +52,7 @@ pub fn survey(layout: Layout, peers: [Peer]) -> Picture {
       and host.is_present == (peers[node].standing is :present)
       and host.is_retiring == peers[node].is_retiring
       and host.room.is_left_of(
-        layout.nodes[node].capacity,
+        peers[node].capacity,
         total_size(layout.blocks, peers[node].blocks.keys()),
       )
   }
@@ -80,7 +80,7 @@ pub fn survey(layout: Layout, peers: [Peer]) -> Picture {
     is_present: peers[node].standing is :present,
     is_retiring: peers[node].is_retiring,
     stored: peers[node].blocks.size,
-    room: room_left(layout.nodes[node].capacity, layout.blocks, peers[node].blocks.keys()),
+    room: room_left(peers[node].capacity, layout.blocks, peers[node].blocks.keys()),
   })
 
   Picture { hosts, blocks }

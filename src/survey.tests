@@ -1,9 +1,10 @@
 import ./layout { BlockSpec, NodeSpec }
 import ./messages { Report }
 import ./placement { Need, NodeId }
+import ./room { Room }
 
-fn report(sequence: Size, blocks: [BlockId]) -> Report {
-  Report { node: 0, sequence, obeyed: 0, blocks: Set.of(blocks) }
+fn report(sequence: Size, blocks: [BlockId], capacity: Room = :limited(9)) -> Report {
+  Report { node: 0, sequence, obeyed: 0, blocks: Set.of(blocks), capacity }
 }
 
 // Lists the nodes with a known copy, for each of two blocks.
@@ -31,7 +32,8 @@ test "each node's newest report says what it holds" {
   expect holders(peers) == [[0], [0, 2]]
 }
 
-test "a deletion frees room only once it's reported" {
+// The node starts with a capacity of 9, and the two blocks have 2 and 4 chunks.
+fn room_of(peer: Peer) -> Room {
   layout = Layout {
     nodes: [NodeSpec { name: "node", rack: 0, transfer_limit: 1, capacity: :limited(9) }],
     blocks: [2, 4].map(chunks => BlockSpec {
@@ -41,13 +43,25 @@ test "a deletion frees room only once it's reported" {
     }),
   }
 
-  var peers = [Peer.new()]
-  peers[0].hear(report(1, [0, 1]), 0)
-  peers[0].expect_deletion(1, 1)
-  expect survey(layout, peers).hosts[0].room == :limited(3)
+  survey(layout, [peer]).hosts[0].room
+}
 
-  peers[0].hear(Report { ..report(2, [0]), obeyed: 1 }, 1)
-  expect survey(layout, peers).hosts[0].room == :limited(7)
+test "a deletion frees room only once it's reported" {
+  var peer = Peer.new()
+  peer.hear(report(1, [0, 1]), 0)
+  peer.expect_deletion(1, 1)
+  expect room_of(peer) == :limited(3)
+
+  peer.hear(Report { ..report(2, [0]), obeyed: 1 }, 1)
+  expect room_of(peer) == :limited(7)
+}
+
+test "room goes by the capacity in the newest report, and not the last to arrive" {
+  var peer = Peer.new()
+  capacity = each(2, 20)
+  peer.hear(report(2, [0], :limited(capacity)), 0)
+  peer.hear(report(1, [0]), 1)
+  expect room_of(peer) == :limited(capacity - 2)
 }
 
 test "a silent node's copies don't count until a new report arrives" {

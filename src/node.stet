@@ -3,7 +3,7 @@
 import ./download { Download }
 import ./layout { BlockSpec, room_left, total_size }
 import ./messages { Chunk, Orders, Report, Round, Transfer }
-import ./placement { BlockId, NodeId }
+import ./placement { BlockId, NodeId, Positive }
 import ./room { Room }
 
 pub type Node {
@@ -32,7 +32,8 @@ pub type Node {
     total_size(@specs.value, @blocks.keys()) + total_size(@specs.value, @downloads.keys())
   )
   claim @room.is_left_of(@capacity, total_size(@specs.value, @blocks.keys()))
-  claim every method { @capacity == old @capacity and identical(@specs, old @specs) }
+  claim every method except [resize] { @capacity == old @capacity }
+  claim every method { identical(@specs, old @specs) }
 
   // A node gains a chunk or a copy only by receiving a chunk.
   claim every method except [receive] {
@@ -301,4 +302,20 @@ pub fn Node.wipe(edit self) {
   @blocks.clear()
   @room = @capacity
   @downloads.clear()
+}
+
+// Returns false if its copies wouldn't fit. None is given up to make them, not even a canceled one.
+pub fn Node.resize(edit self, chunks: Positive) -> Bool {
+  claim result == (total_size(@specs.value, @blocks.keys() + @downloads.keys()) <= chunks)
+  claim if result {
+    identical(self, Node { ..old self, capacity: :limited(chunks), room: @room })
+  } else {
+    identical(self, old self)
+  }
+
+  room = room_left(:limited(chunks), @specs.value, @blocks.keys())
+  if not room_left(room, @specs.value, @downloads.keys()).fits(0) { return false }
+  @capacity = :limited(chunks)
+  @room = room
+  true
 }

@@ -143,3 +143,35 @@ test "a waiting copy begins once a wipe or a deletion makes room" {
 
   expect node.requests() == [chunk(0)]
 }
+
+test "a waiting copy begins as soon as the disk grows" {
+  var node = new_node(1, [3], :limited(4))
+  expect node.fetch([7]).is_empty()
+  expect node.resize(each(6, Int.max_value())) and node.requests() == [chunk(0)]
+}
+
+test "a disk shrinks only as far as its finished, running and canceled copies" {
+  var node = new_node(1, [3], :limited(20))
+  node.fetch([0])
+  node.fetch([7])
+  expect not node.receive(chunk(1))
+  expect not node.resize(each(1..=6))
+  expect node.capacity == :limited(20) and node.downloads.keys() == [0, 7]
+
+  expect node.resize(7) and node.report().capacity == :limited(7)
+  expect node.receive(chunk(0)) and node.room == :limited(1)
+}
+
+test "a copy that's ordered but not begun doesn't stop a disk from shrinking, and then waits" {
+  var node = new_node(1, [], :limited(2))
+  _ = node.obey(to_copy(1))
+  expect node.resize(1) and node.requests().is_empty()
+}
+
+test "a new capacity outlasts a power cut and a wipe" {
+  var node = new_node(1, [3], :limited(4))
+  expect node.resize(9)
+  node.lose_power()
+  node.wipe()
+  expect node.capacity == :limited(9) and node.room == :limited(9)
+}

@@ -8,7 +8,7 @@ import ./failure_rules {
 import ./layout { Tick, total_size }
 import ./network { Message, Network }
 import ./node { Node }
-import ./placement { BlockId, NodeId, meets }
+import ./placement { BlockId, NodeId, Positive, meets }
 import ./scenario { Action, Scenario, is_in_order }
 import ./transfer_rules { are_chunks_allowed, message_fits, node_fits }
 import ./trim_rules {
@@ -22,6 +22,7 @@ pub fn Machine.is_reachable(self) -> Bool { @is_powered and @is_connected }
 
 pub type Event =
   | incident(action: Action, node: NodeId)
+  | not_resized(capacity: Positive, node: NodeId)
   | declared_missing(NodeId)
   | heard_again(NodeId)
   | decided(Decision)
@@ -182,8 +183,7 @@ fn Cluster.apply_next(edit self, edit step: Step) {
   incident = @scenario.incidents[@incidents_done]
   @incidents_done += 1
   edit machine = @machines[incident.node]
-  step.events.push(:incident(incident.action, incident.node))
-  step.touched.add_all(machine.node.blocks)
+  if incident.action is not :resize(_) { step.touched.add_all(machine.node.blocks) }
   match incident.action {
     :power_off => {
       machine.is_powered = false
@@ -194,7 +194,13 @@ fn Cluster.apply_next(edit self, edit step: Step) {
     :reconnect => machine.is_connected = true
     :wipe => machine.node.wipe()
     :retire => @coordinator.retire(incident.node)
+    :resize(capacity) => if not machine.is_reachable() or not machine.node.resize(capacity) {
+      step.events.push(:not_resized(capacity, incident.node))
+      return
+    }
   }
+
+  step.events.push(:incident(incident.action, incident.node))
 }
 
 fn Cluster.exchange_messages(edit self, edit step: Step) {

@@ -147,6 +147,40 @@ test "a copy that's lost just as another is trimmed is made again" {
   expect cluster.holders() == [1, 2]
 }
 
+// Node 0 goes dark, and only node 4 may have room for a new copy.
+fn one_target(capacity: Positive, later: [(Tick, Action, NodeId)]) -> Cluster {
+  var made = one_block([(0, :power_off, 0)] + later)
+  for small in [1, 3, 5] { made.layout.nodes[small].capacity = :limited(2) }
+  made.layout.nodes[4].capacity = :limited(capacity)
+  Cluster.new(made)
+}
+
+test "a block that was stuck is repaired once a disk grows" {
+  var cluster = one_target(2, [(100, :resize(3), 4)])
+  cluster.run_until(100)
+  expect cluster.holders() == [0, 2]
+  expect cluster.run_until(200).has(:stored(0, 4))
+}
+
+test "a transfer to a disk that has just shrunk is canceled, and starts again when it grows" {
+  var cluster = one_target(3, [(21, :resize(2), 4), (100, :resize(3), 4)])
+  expect cluster.run_until(21).last() is some(:decided(:started(_, _)))
+  cluster.run_until(100)
+  expect cluster.coordinator.transfers.is_empty() and cluster.holders() == [0, 2]
+  expect cluster.run_until(200).has(:stored(0, 4))
+}
+
+test "a disk isn't shrunk below a copy that's arriving or finished, then or later" {
+  var cluster = one_target(3, [(each(23, 50), :resize(2), 4), (100, :wipe, 4)])
+  expect cluster.run_until(100).has(:not_resized(2, 4)) and cluster.holders() == [0, 2, 4]
+  expect cluster.run_until(200).has(:stored(0, 4))
+}
+
+test "a retiring node can be resized" {
+  var cluster = one_target(2, [(1, :retire, 4), (2, :resize(9), 4)])
+  expect cluster.run_until(100).has(:incident(:resize(9), 4)) and cluster.holders() == [0, 2]
+}
+
 // Audits every tick of a storm, and then mends the network and lets the cluster settle.
 fn weather(stormy: Scenario) -> Audit {
   var cluster = Cluster.new(stormy), audit = Audit.new()

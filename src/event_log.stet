@@ -10,19 +10,23 @@ pub fn lines(layout: Layout, step: Step) -> Text {
   step.events.map(event => "{tick}  {describe(layout, event)}\n").join("")
 }
 
-table action_words(action: Action) -> Str {
-  :power_off  => "loses power"
-  :power_on   => "gets power"
-  :disconnect => "is disconnected"
-  :reconnect  => "is reconnected"
-  :wipe       => "loses its data"
-  :retire     => "starts to retire"
+fn action_words(action: Action) -> Text {
+  match action {
+    :power_off => "loses power"
+    :power_on => "gets power"
+    :disconnect => "is disconnected"
+    :reconnect => "is reconnected"
+    :wipe => "loses its data"
+    :retire => "starts to retire"
+    :resize(capacity) => "is resized to {capacity}"
+  }
 }
 
 fn describe(layout: Layout, event: Event) -> Text {
   nodes = layout.nodes
   match event {
     :incident(action, node) => "{nodes[node].name} {action_words(action)}"
+    :not_resized(capacity, node) => "{nodes[node].name} can't be resized to {capacity}"
     :stored(block, node) => "{nodes[node].name} finishes a copy of {layout.blocks[block].name}"
     :deleted(block, node) => "{nodes[node].name} deletes its copy of {layout.blocks[block].name}"
     :declared_missing(node) => "coordinator: {nodes[node].name} is missing"

@@ -1,5 +1,6 @@
 // What a failure does to a node, in the terms that the cluster's claims use.
 import ./cluster { Machine }
+import ./layout { total_size }
 import ./network { Network }
 import ./peer { Peer }
 import ./scenario { Action, Incident }
@@ -22,6 +23,18 @@ pub spec fn has_effect(action: Action, was: Machine, now: Machine) -> Bool {
         and now.node.downloads.is_empty()
     }
     :retire => identical(now, was)
+    :resize(chunks) => {
+      held = total_size(was.node.specs.value, was.node.blocks.keys() + was.node.downloads.keys())
+      if was.is_powered and was.is_connected and held <= chunks {
+        identical(now, Machine { ..was, node: now.node })
+          and now.node.capacity == :limited(chunks)
+          and identical(now.node.blocks, was.node.blocks)
+          and identical(now.node.downloads, was.node.downloads)
+          and now.node.wiped_after == was.node.wiped_after
+      } else {
+        identical(now, was)
+      }
+    }
   }
 }
 

@@ -5,7 +5,14 @@ import ./network { Conditions }
 import ./placement { Need, NodeId, Positive }
 import ./room { Room }
 
-pub type Action = power_off | power_on | disconnect | reconnect | wipe | retire
+pub type Action =
+  | power_off
+  | power_on
+  | disconnect
+  | reconnect
+  | wipe
+  | retire
+  | resize(capacity: Positive)
 
 // An event that names a rack becomes one of these for each of its nodes.
 pub data Incident { at: Tick, action: Action, node: NodeId }
@@ -55,7 +62,15 @@ data BlockEntry {
   racks: Positive? = none,
 }
 
-data EventEntry { at: Tick, action: Action, node: Name? = none, rack: Name? = none }
+type ActionName = power_off | power_on | disconnect | reconnect | wipe | retire | resize
+
+data EventEntry {
+  at: Tick,
+  action: ActionName,
+  node: Name? = none,
+  rack: Name? = none,
+  capacity: Positive? = none,
+}
 
 ScenarioFile is Json
 
@@ -105,13 +120,24 @@ pub fn parse(source: [u8]) -> Scenario {
       fail Invalid { message: "{place} is at tick {event.at}, but the last is {file.ticks - 1}" }
     }
 
-    match (event.node, event.rack) {
-      (some(name), none) => incidents.push(event.on(look_up("node", node_ids, name, place)))
+    action = event.to_action(place)
+    covered: List<NodeId> = match (event.node, event.rack) {
+      (some(name), none) => [look_up("node", node_ids, name, place)]
       (none, some(name)) => {
         rack = look_up("rack", rack_ids, name, place)
-        for member in file.racks[rack].nodes { incidents.push(event.on(node_ids[member])) }
+        file.racks[rack].nodes.map(member => node_ids[member])
       }
       else => fail Invalid { message: "{place} must name either a node or a rack" }
+    }
+
+    for node in covered {
+      if action is :resize(_) and nodes[node].capacity is :unlimited {
+        fail Invalid {
+          message: "{place} resizes node {nodes[node].name}, whose capacity is unlimited",
+        }
+      }
+
+      incidents.push(Incident { at: event.at, action, node })
     }
   }
 
@@ -128,7 +154,21 @@ pub fn parse(source: [u8]) -> Scenario {
   }
 }
 
-fn EventEntry.on(self, node: NodeId) -> Incident { Incident { at: @at, action: @action, node } }
+fn EventEntry.to_action(self, place: Str) -> Action {
+  if @capacity is not none and @action is not :resize {
+    fail Invalid { message: "{place} has a capacity, but isn't a resize" }
+  }
+
+  match @action {
+    :power_off => :power_off
+    :power_on => :power_on
+    :disconnect => :disconnect
+    :reconnect => :reconnect
+    :wipe => :wipe
+    :retire => :retire
+    :resize => :resize(@capacity else fail Invalid { message: "{place} must have a capacity" })
+  }
+}
 
 fn number(kind: Str, names: [Name]) -> Map<Text, Size> {
   var ids = Map<Text, Size>()

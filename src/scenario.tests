@@ -36,10 +36,12 @@ test "names become numbers, defaults are filled in and events are put in order" 
 }
 
 test "events in the same tick keep their order" {
-  (first, second) = each((Action.power_on, Action.power_off), (Action.power_off, Action.power_on))
-  events = sample.replace("power_off", second.name).replace("wipe", first.name)
+  on = ("power_on", Action.power_on)
+  off = ("power_off", Action.power_off)
+  (first, second) = each((on, off), (off, on))
+  events = sample.replace("power_off", second.0).replace("wipe", first.0)
   expect parse(events.replace(`"at": 9`, `"at": 3`)).incidents.map(incident => incident.action)
-    == [first, second, second]
+    == [first.1, second.1, second.1]
 }
 
 // Returns why the sample is refused after one edit.
@@ -104,6 +106,25 @@ test "a capacity is at least 1, is for a known node and holds what the node star
     == "capacities names an unknown node, x"
   expect refusal(`"ticks"`, `"capacities": {"e1": 3}, "ticks"`)
     == "node e1 starts with more than its capacity"
+}
+
+test "a resize has a capacity of at least 1, and no other action has one" {
+  expect refusal(`"wipe"`, each(`"resize"`, `"resize", "capacity": null`))
+    == "events[0] must have a capacity"
+  expect refusal(`"wipe"`, `"resize", "capacity": ` + each("0", "-1"))
+    == `"events[0].capacity": must be at least 1`
+  other = each(ActionName.all.filter(action => action != :resize))
+  expect refusal(`"wipe"`, "\"{other.name}\", \"capacity\": 9")
+    == "events[0] has a capacity, but isn't a resize"
+}
+
+test "a resize covers only nodes that have a capacity" {
+  expect refusal(`"wipe"`, `"resize", "capacity": 9`)
+    == "events[0] resizes node w1, whose capacity is unlimited"
+  resize = `"events": [{"at": 0, "action": "resize", "rack": "east", "capacity": 1},`
+  expect refusal(`"events": [`, `"capacities": {"e1": 4}, ` + resize)
+    == "events[0] resizes node e2, whose capacity is unlimited"
+  expect refusal(`"events": [`, `"capacities": {"e1": 4, "e2": 4}, ` + resize) == "accepted"
 }
 
 test "starting blocks whose total would overflow fit only on an unlimited node" {

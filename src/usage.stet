@@ -3,7 +3,8 @@ import ./cluster { Cluster, Step }
 import ./node { Node }
 import ./placement { BlockId, NodeId, Site }
 
-// All in chunks. `peak` is the most that was held at the start or at the end of any tick.
+// All in chunks. `capacity` is the latest, and `peak` is the most that was held at the start or at
+// the end of any tick.
 pub data DiskUsage { capacity: Int, at_start: Int, peak: Int, at_end: Int }
 
 // Has the nodes with a capacity, in the scenario's order.
@@ -29,12 +30,13 @@ pub fn Usage.new(cluster: Cluster) -> Usage {
 pub fn Usage.record(edit self, cluster: Cluster, step: Step) {
   for event in step.events {
     node = match event {
-      :stored(_, changed) | :deleted(_, changed) | :incident(:wipe, changed) => changed
+      :stored(_, changed) | :deleted(_, changed) | :incident(:wipe | :resize(_), changed) => changed
       else => continue
     }
 
     now = measure(cluster.machines[node].node) else continue
     edit disk = @disks[node]
+    disk.capacity = now.capacity
     disk.peak = max(disk.peak, now.peak)
     disk.at_end = now.at_end
   }

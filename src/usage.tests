@@ -55,6 +55,12 @@ test "a block isn't short of room if it lacks nothing, can't be read or has no n
     .is_empty()
 }
 
+test "the results go by a resize in the last tick, which the coordinator hasn't heard of" {
+  (usage, stuck) = ending([(0, :power_off, 0), (99, :resize(3), 4)], [1, 4, 5])
+  expect usage.disks[4] == DiskUsage { capacity: 3, at_start: 0, peak: 0, at_end: 0 }
+  expect stuck.is_empty()
+}
+
 fn held_on(cluster: Cluster, node: NodeId) -> List<BlockId> {
   cluster.machines[node].node.blocks.keys()
 }

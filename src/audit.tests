@@ -5,13 +5,15 @@ import ./failure_audit { check_failures, is_up, sent_between }
 import ./layout { Tick }
 import ./messages { Transfer }
 import ./placement { BlockId, NodeId }
-import ./room_audit { check_room, fit_on }
+import ./room { Room }
+import ./room_audit { check_resizes, check_room, fit_in, fit_on }
 import ./trim_audit { TrimAudit }
 
 pub type Audit {
   trims: TrimAudit,
   chunks_arrived: Map<(BlockId, NodeId), Set<Int>> = Map(),
   heard_at: Map<NodeId, Tick> = Map(),
+  reported: Map<(NodeId, Size), Room> = Map(),  // Each node's capacity as it wrote each report.
   pub readonly repairs: Int = 0,
   pub readonly deletions: Int = 0,
 }
@@ -22,7 +24,9 @@ pub fn Audit.step(edit self, edit cluster: Cluster) {
   before = cluster
   step = cluster.step()
   check_failures(before, cluster, step)
+  check_resizes(before, cluster, step)
   check_room(before, cluster, step)
+  @check_known_capacities(cluster)
   @check_standing(before, cluster, step)
   @trims.check(before, cluster, step, @heard_at)
   check_requests(before, cluster)
@@ -109,6 +113,15 @@ fn Audit.check_standing(edit self, before: Cluster, after: Cluster, step: Step) 
   }
 }
 
+// The coordinator goes by the capacity that each node had when it wrote its newest report.
+fn Audit.check_known_capacities(edit self, cluster: Cluster) {
+  for id, peer in cluster.coordinator.peers {
+    node = cluster.machines[id].node
+    _ = @reported.get_or_insert((id, node.reports_written), node.capacity)
+    if peer.sequence > 0 { expect peer.capacity == @reported[(id, peer.sequence)] }
+  }
+}
+
 pub fn known_holders(cluster: Cluster, block: BlockId) -> List<NodeId> {
   nodes_where(cluster, node => {
     peer = cluster.coordinator.peers[node]
@@ -140,7 +153,7 @@ fn could_start(cluster: Cluster, running: [Transfer], block: BlockId) -> Bool {
     is_open
       and helps
       and not planned.has(node)
-      and fit_on(cluster, node, promised(cluster, running, node) + [block])
+      and fit_in(cluster, peers[node].capacity, promised(cluster, running, node) + [block])
   })
 }
 
@@ -150,7 +163,8 @@ fn check_priority(cluster: Cluster, step: Step) {
   if cluster.coordinator.peers.any(peer => peer.standing == :awaited) { return }
   transfers = cluster.coordinator.transfers
   for each in transfers {
-    expect fit_on(cluster, each.target, promised(cluster, transfers, each.target))
+    capacity = cluster.coordinator.peers[each.target].capacity
+    expect fit_in(cluster, capacity, promised(cluster, transfers, each.target))
   }
 
   started = step.events.count(event => event is :decided(:started(_, _)))

@@ -1,7 +1,8 @@
 import ./audit { Audit, check_settled }
 import ./network { Conditions }
+import ./room_audit { size_of }
 import ./samples { one_block }
-import ./storms { cramped_storm, storm }
+import ./storms { cramped_storm, resizing_storm, storm }
 
 fn Cluster.run_until(edit self, end: Tick) -> ignorable List<Event> {
   var events = List<Event>()
@@ -223,6 +224,29 @@ test "cramped storms make nodes wait for room, and drop canceled copies" {
   expect waits > 10 and drops > 10
 }
 
+test "every rule holds through a storm of resizes, and what has room is repaired" (seed: Int) {
+  set_time_limit(120s)
+  _ = weather(resizing_storm(seed))
+}
+
+test "storms have resizes that work, and ones that only an unfinished copy stops" {
+  var worked = 0, stopped = 0
+  for seed in 0..40 {
+    var cluster = Cluster.new(resizing_storm(seed))
+    while not cluster.is_over() {
+      before = cluster.machines
+      for event in cluster.step().events {
+        if event is :incident(:resize(_), _) { worked += 1 }
+        :not_resized(capacity, id) = event else continue
+        finished = size_of(cluster, before[id].node.blocks.keys())
+        if before[id].is_reachable() and finished <= capacity { stopped += 1 }
+      }
+    }
+  }
+
+  expect worked > 100 and stopped > 10
+}
+
 type Patience = Int where 20 <= it <= 120
 
 // Nodes are quiet here for long before they're missing.
@@ -236,7 +260,7 @@ type Delay = Int where 1 <= it <= 30
 // `weather` settles on a fast network. Here a reply may take many rounds, to the very end.
 test "the cluster settles on a network that stays slow" (seed: Int, delay: Delay) {
   set_time_limit(120s)
-  stormy = each(storm(seed), cramped_storm(seed))
+  stormy = each(storm(seed), cramped_storm(seed), resizing_storm(seed))
   var cluster = Cluster.new(Scenario {
     ..stormy,
     missing_after: stormy.report_every + 4,
@@ -250,7 +274,7 @@ test "the cluster settles on a network that stays slow" (seed: Int, delay: Delay
 // Nodes are often quiet here, to the very end, but those that are up are never missing.
 test "the cluster settles on a network that stays lossy, when missing_after is high" (seed: Int) {
   set_time_limit(120s)
-  stormy = each(storm(seed), cramped_storm(seed))
+  stormy = each(storm(seed), cramped_storm(seed), resizing_storm(seed))
   var cluster = Cluster.new(Scenario {
     ..stormy,
     missing_after: 100 * stormy.report_every,

@@ -92,3 +92,19 @@ pub fn cramped_storm(seed: Int) -> Scenario {
   made.network = Conditions { ..made.network, min_delay: delay, max_delay: delay + rng.below(6) }
   made
 }
+
+// A cramped storm in which disks keep growing and shrinking, often by more than they can.
+pub fn resizing_storm(seed: Int) -> Scenario {
+  var made = cramped_storm(seed), rng = random.new(seed ^ 0x5555)
+  for node, entry in made.layout.nodes {
+    :limited(capacity) = entry.capacity else continue
+    for _ in 0..rng.below(10) {
+      action = Action.resize(max(capacity + rng.between(-8, 8), 1))
+      made.incidents.push(Incident { at: rng.below(made.ticks), action, node })
+    }
+  }
+
+  rng.shuffle(edit made.incidents)  // So a resize may come before or after a failure in its tick.
+  made.incidents.sort_by(incident => incident.at)
+  made
+}

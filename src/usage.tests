@@ -2,10 +2,10 @@ import ./audit { nodes_where }
 import ./failure_audit { is_up }
 import ./layout { Tick }
 import ./room { Room }
-import ./room_audit { fit_on, size_of }
+import ./room_audit { check_resizes, fit_on, size_of }
 import ./samples { one_block }
 import ./scenario { Action }
-import ./storms { cramped_storm }
+import ./storms { cramped_storm, resizing_storm }
 
 // The block has three chunks and is on nodes 0 and 2. It doesn't fit on the `small` nodes.
 fn ending(
@@ -84,18 +84,20 @@ fn is_stuck(cluster: Cluster, block: BlockId) -> Bool {
 
 test "the results match a recount of the disks after every tick of a storm" (seed: Int) {
   set_time_limit(120s)
-  var cluster = Cluster.new(cramped_storm(seed))
+  var cluster = Cluster.new(each(cramped_storm(seed), resizing_storm(seed)))
   var usage = Usage.new(cluster)
   limited = nodes_where(cluster, node => cluster.scenario.layout.nodes[node].capacity != :unlimited)
   var history = limited.map(node => List.filled(1, size_of(cluster, held_on(cluster, node))))
   while not cluster.is_over() {
+    before = cluster
     step = cluster.step()
+    check_resizes(before, cluster, step)
     usage.record(cluster, step)
     expect usage.disks.keys() == limited
     for at, node in limited {
       history[at].push(size_of(cluster, held_on(cluster, node)))
       (disk, held) = (usage.disks[node], history[at])
-      expect cluster.scenario.layout.nodes[node].capacity == :limited(disk.capacity)
+      expect cluster.machines[node].node.capacity == :limited(disk.capacity)
       expect disk.at_start == held[0] and disk.peak == held.max() and disk.at_end == held.last()
     }
 

@@ -46,3 +46,13 @@ code=0
 test "$code" = 1
 grep -q '^Blocks with no room: [0-9]* (.*, \.\.\.)\.$' out
 test "$(grep -c '^n[0-9]* *1250 *[0-9]* *1250 *1250$' out)" = 90
+
+# Once they're full, three racks grow, and every block that was stuck is repaired. A fourth rack
+# holds too much to shrink.
+resize() { printf '{"at": 600, "action": "resize", "rack": "%s", "capacity": %d},' "$1" "$2"; }
+resizes=$(resize r2 2000; resize r3 2000; resize r4 2000; resize r5 1000)
+sed "s/\"events\": \[/&$resizes/" cramped.json > resized.json
+"$PROGRAM" resized.json --log > out
+grep -A 1 '^Blocks after' out | diff expected -
+test "$(grep -c '^n[234][0-9]  *2000 ' out)" = 30
+test "$(grep -c "^  600  n5. can't be resized to 1000$" out)" = 10

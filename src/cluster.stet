@@ -78,10 +78,9 @@ pub type Cluster {
     are_chunks_allowed(old @machines, old @network, @network)
   }
 
-  // Each node goes by the scenario's capacity and sizes.
+  // Each node goes by the scenario's sizes.
   claim every id, machine in @machines {
     id < @scenario.layout.nodes.size
-      and machine.node.capacity == @scenario.layout.nodes[id].capacity
       and identical(machine.node.specs.value, @scenario.layout.blocks)
   }
 
@@ -96,7 +95,15 @@ pub type Cluster {
   claim every method except [step] { @now == old @now }
   claim every method except [step, apply_next] { @incidents_done == old @incidents_done }
 
-  // Only an incident can take a node down, bring it back or change it while it's down.
+  // Each node has the capacity that it started with, or one that the scenario has resized it to.
+  claim every id, machine in @machines {
+    machine.node.capacity == @scenario.layout.nodes[id].capacity
+      or (machine.node.capacity is :limited(chunks)
+        and chunks >= 1
+        and has_had(@scenario.incidents[..@incidents_done], id, :resize(chunks)))
+  }
+
+  // Only an incident can resize a node, take it down, bring it back or change it while it's down.
   claim every method except [step, apply_next] { respects_failures(old @machines, @machines) }
 
   // A node that's down sends nothing.
@@ -117,19 +124,23 @@ pub proof fn trims_leave_enough(cluster: Cluster, block: BlockId) {
   }
 }
 
-// At any time, a node's finished and unfinished copies are within the capacity that it was given.
+// At any time, a node's finished and unfinished copies are within the capacity that it has then.
 pub proof fn no_disk_overflows(cluster: Cluster, id: NodeId) {
   require id < cluster.machines.size
 
   spec layout = cluster.scenario.layout
   spec node = cluster.machines[id].node
-  claim if layout.nodes[id].capacity is :limited(capacity) {
+  claim node.capacity is :limited(_) or layout.nodes[id].capacity is :unlimited
+  claim if node.capacity is :limited(capacity) {
     total_size(layout.blocks, node.blocks.keys() + node.downloads.keys()) <= capacity
   }
 }
 
 pub fn Cluster.new(take scenario: Scenario) -> Cluster {
   claim every machine in result.machines { machine.node.wiped_after == 0 }
+  claim every id, machine in result.machines {
+    machine.node.capacity == result.scenario.layout.nodes[id].capacity
+  }
 
   var held = List.filled(scenario.layout.nodes.size, Set<BlockId>())
   for block, nodes in scenario.placed_on {

@@ -13,6 +13,7 @@ pub spec fn has_effect(action: Action, was: Machine, now: Machine) -> Bool {
         and identical(now.node.blocks, was.node.blocks)
         and now.node.wiped_after == was.node.wiped_after
         and now.node.downloads.is_empty()
+        and now.node.capacity == was.node.capacity
     }
     :power_on => identical(now, Machine { ..was, is_powered: true })
     :disconnect => identical(now, Machine { ..was, is_connected: false })
@@ -21,6 +22,7 @@ pub spec fn has_effect(action: Action, was: Machine, now: Machine) -> Bool {
       identical(now, Machine { ..was, node: now.node })
         and now.node.blocks.is_empty()
         and now.node.downloads.is_empty()
+        and now.node.capacity == was.node.capacity
     }
     :retire => identical(now, was)
     :resize(chunks) => {
@@ -66,7 +68,9 @@ pub spec fn is_up(machines: [Machine], id: Int) -> Bool {
 pub spec fn respects_failures(before: [Machine], after: [Machine]) -> Bool {
   after.size == before.size and every id, was in before {
     if is_up(before, id) {
-      is_up(after, id) and after[id].node.wiped_after == was.node.wiped_after
+      is_up(after, id)
+        and after[id].node.wiped_after == was.node.wiped_after
+        and after[id].node.capacity == was.node.capacity
     } else {
       identical(after[id], was)
     }

@@ -46,11 +46,11 @@ It's a JSON object, like [the example](examples/rack-outage.json). Times are in 
 |-|-|-|
 | `racks` | | Each has a `name`, and `nodes`, a list of names. |
 | `blocks` | | Each has a `name`, and `on`, the nodes that it starts on. It may have a `size` in chunks (1), and required `copies` (3) and `racks` (2, or 1 for a single copy). |
-| `events` | none | Each has `at`, an `action`, and either a `node` or a `rack`. |
+| `events` | none | Each has `at`, an `action`, and either a `node` or a `rack`. A `resize` also has a `capacity`, and no other action may. |
 | `ticks` | | How long to run. |
 | `transfer_limit` | 2 | How many transfers a node takes part in at once, sending or receiving. Each asks for one chunk a tick. |
 | `transfer_limits` | none | Other limits for some nodes, as in `{"e1": 4}`. |
-| `capacity` | unlimited | Each node's size in chunks. It's at least 1, and no node may start with more than it can hold. |
+| `capacity` | unlimited | Each node's size in chunks, until it's resized. It's at least 1, and no node may start with more than it can hold. |
 | `capacities` | none | Other capacities for some nodes, as in `{"e1": 400}`, with or without `capacity`. |
 | `report_every` | 5 | The time between a node's reports, and between the coordinator's rounds of orders. |
 | `missing_after` | 20 | How long a node may be silent before its copies stop counting. |
@@ -63,11 +63,21 @@ It's a JSON object, like [the example](examples/rack-outage.json). Times are in 
 | `disconnect`, `reconnect` | The node is cut off from all others, and loses nothing. |
 | `wipe` | The node loses all of its copies. |
 | `retire` | The node's copies are replaced elsewhere, and then deleted. |
+| `resize` | The node's capacity becomes the event's `capacity`. It keeps its data and stays up. |
+
+A resize looks like this. The capacity may be more, fewer or the same number of chunks, but at least 1.
+A scenario that resizes an unlimited node is refused.
+
+    {"at": 120, "action": "resize", "rack": "east", "capacity": 4000}
+
+The log says `e1 is resized to 4000`. It says `e1 can't be resized to 4000` if the node is off or
+disconnected, or if its copies wouldn't fit. Unfinished copies count at their whole size, even canceled
+ones. Such a resize changes nothing and isn't tried again, and the rack's other nodes are still resized.
 
 ## When disks fill up
 
 If any node has a capacity, the results end like this. They go by the finished copies that are really on
-the disks, and have no say in the exit code.
+the disks and by the capacities at the end, and have no say in the exit code.
 
 ```
 Blocks with no room: 2 (x, y).
@@ -98,9 +108,10 @@ isn't *quiet*. A node is quiet once no new report from it has arrived for four t
 however high `missing_after` is. A node can still fail after it confirms, and its word stands until it's
 quiet, is missing or reports again. That's why `backups` is endangered at tick 201 above.
 
-The coordinator works out each node's free room from its newest report, so a deletion frees room only
-once it's reported, and a node may be told to fetch more than it can hold. The node then drops its
-canceled copies if that's enough, and otherwise waits. Neither shows in the log.
+The coordinator works out each node's free room from its newest report, so it learns of a deletion or a
+resize only once that's reported. A node goes by its new capacity at once, and may be told to fetch more
+than it can hold. It then drops its canceled copies if that's enough, and otherwise waits. Neither shows
+in the log.
 
 The cluster is only sure to settle where each node's reports arrive less than `missing_after` apart. On a
 lossier network, healthy nodes keep seeming missing, so repairs start over and extras keep being made
@@ -133,9 +144,13 @@ These hold however messages are delayed, lost, repeated or reordered.
   could start. A transfer that's under way keeps its place only while it's needed and possible.
 - **Transfer limits.** No node ever has more transfers than its limit, and it asks for, sends and
   takes chunks only for those.
-- **Capacity.** A node's finished and unfinished copies, each at its whole size, never exceed its capacity.
-  That they fit at the start is checked as each run begins. A transfer is started or kept only if it fits
-  beside the blocks in its target's newest report and the round's earlier transfers to it.
+- **Capacity.** A node's finished and unfinished copies, each at its whole size, never exceed its capacity,
+  however it's resized. That they fit at the start is checked as each run begins. A transfer is started or
+  kept only if it fits in the capacity in its target's newest report, beside that report's blocks and the
+  round's earlier transfers to it.
+- **Resizing.** A resize sets a node's capacity at its tick, and keeps all of its copies, just when the node
+  is up and they fit. Otherwise it leaves the node as it was. Nothing else changes a capacity, and a report
+  gives the one that its node had as it wrote it.
 - **Canceled copies.** When a node begins its copies, it leaves one waiting only if that wouldn't fit even
   without the canceled ones, and it drops none that it's still ordered to fetch.
 - **Failures.** Each failure and retirement happens at its tick, and no node is off, disconnected or
@@ -166,8 +181,9 @@ repeated messages (`src/*audit.tests`):
 
 - that a trim relies on a wiped copy only while the news of that may still be on its way
 - that a silent node goes missing on time, and that no disk changes without a line in the log
-- that once failures stop, blocks are repaired, extras are trimmed and retiring nodes are emptied, as far
-  as there's room, even where nodes are often quiet
+- that once failures and resizes stop, blocks are repaired, extras are trimmed and retiring nodes are
+  emptied, as far as there's room, even where nodes are often quiet
+- that the log says which resizes were carried out
 - which block, source, target or surplus copy is chosen when several would do
 - that a node begins its copies in order, and drops the canceled ones all together and only when it must
 - the blocks with no room, and the table of disks

@@ -120,56 +120,61 @@ enough of a block's copies have to be confirmed in the same round.
 
 ## What's proved
 
-These hold however messages are delayed, lost, repeated or reordered.
+These hold however messages are delayed, lost, repeated or reordered. *Known*, *confirmed* and *quiet* are
+explained above, and the limits of the proofs follow the list.
 
 - **Trimming.** A deletion is ordered only if enough confirmed copies remain, in enough racks, on other
   nodes that are neither retiring nor quiet. No report from before the surplus was noticed confirms a
   copy. At most one copy of a block is trimmed in a round, and a further surplus has to be noticed and
   confirmed afresh.
-- **Quiet nodes.** A node's silence is timed from when its newest report arrived, so a repeated or
-  overtaken one doesn't end it. `trim` notices a surplus and chooses a copy whoever is quiet, and picks
-  it for deletion once enough of the others are confirmed. That the order then goes out is only tested.
-  If `missing_after` is at most four times `report_every`, a check for silence marks every quiet node as
-  missing.
-- **What a trim leaves.** However late the deletion is carried out, those copies stay on their disks
-  until a later trim counts enough again. The one exception is a node that the scenario wipes after it
+- **What a trim leaves.** However late a deletion is carried out, the copies that it relied on stay on their
+  disks until the block is trimmed again by the same rule. The one exception is a node that's wiped after it
   wrote its report. A block that was never trimmed loses a copy only to a wipe.
 - **Known copies are real.** Each is on its node's disk, unless the node was wiped after it wrote the
   report, and no order that's on its way can delete it.
-- **Unfinished copies.** A download joins a node's inventory only when all of the block's chunks have
-  arrived, and a report lists just that inventory. Known copies come from reports alone. A chunk is
-  sent only by a node that has a finished copy.
+- **Unfinished copies.** A node counts a copy as finished only once it has received every chunk. It reports
+  only finished copies, and sends chunks only from those. Known copies come from reports alone.
 - **Repair order.** Each repair that the coordinator starts is for a block with the fewest known copies,
   among those that can start. Once every node has reported or gone missing, a round leaves none that
-  could start. A transfer that's under way keeps its place only while it's needed and possible.
+  could start. A transfer that's under way can keep a more urgent one waiting, but only while it's still
+  needed and possible.
 - **Transfer limits.** No node ever has more transfers than its limit, and it asks for, sends and
   takes chunks only for those.
 - **Capacity.** A node's finished and unfinished copies, each at its whole size, never exceed its capacity,
-  however it's resized. That they fit at the start is checked as each run begins. A transfer is started or
-  kept only if it fits in the capacity in its target's newest report, beside that report's blocks and the
-  round's earlier transfers to it.
-- **Resizing.** A resize sets a node's capacity at its tick, and keeps all of its copies, just when the node
-  is up and they fit. Otherwise it leaves the node as it was. Nothing else changes a capacity, and a report
-  gives the one that its node had as it wrote it.
-- **Canceled copies.** When a node begins its copies, it leaves one waiting only if that wouldn't fit even
-  without the canceled ones, and it drops none that it's still ordered to fetch.
+  however it's resized. That they fit at the start is checked as each run begins. The coordinator starts or
+  keeps a transfer only if it fits on its target, going by the report that it has on record and counting the
+  round's earlier transfers to that node.
+- **Resizing.** If a node is up and all of its copies fit, even unfinished and canceled ones, a resize sets its
+  capacity at that tick and keeps them all. Otherwise it leaves the node as it was. Nothing else changes a
+  capacity, and a node puts its current one in each report that it writes.
+- **Canceled copies.** When a node tries to begin a copy, canceled copies never keep it waiting, and no
+  other kind is dropped to make room.
 - **Failures.** Each failure and retirement happens at its tick, and no node is off, disconnected or
   retiring without one. A power cut loses a node's unfinished copies and keeps the rest, a wipe loses
   both, and a disconnection neither. While a node is off or disconnected, it sends nothing and no message
   changes it.
-- **Missing nodes.** A check for silence marks just the nodes that have had no new report arrive for
-  `missing_after` ticks, and only a new report brings one back.
+- **Missing nodes.** A node's silence is timed from when its newest report arrived, so a repeated or
+  overtaken one doesn't end it. When the coordinator checks for silence, it marks as missing just the nodes
+  that have been silent for `missing_after` ticks. Only a new report brings one back.
+- **Quiet nodes.** A quiet node doesn't change whether a surplus is noticed, or which copy is chosen to go.
+  It only delays the decision to trim, until enough of the other copies are confirmed. If `missing_after` is
+  at most four times `report_every`, a check for silence marks every quiet node as missing.
 
 The proofs stop in these places:
 
 - A copy that a trim relies on may be on a node that has gone down or been wiped since it confirmed. So
   a trim can endanger a block, and deletes its last copy if all the others have just been wiped.
-- They don't say that a repair ever finishes or a trim is ever carried out, or that the coordinator
-  checks for silence in every tick and runs its rounds on time.
-- The claims on what may be sent, or may change a disk, cover the parts of a tick. They take it that the
-  few lines of `step` and `exchange_messages` only call those parts.
-- They cover calls that return. Indexes and arithmetic that the compiler can't prove safe, and the
-  `require` lines in `survey`, `Node.new` and the timeline, are checked at run time.
+- They don't say that the work gets done. It's only tested that the coordinator runs its rounds on time and
+  sends its orders, that a node tries to begin each copy that it's told to fetch, and that repairs and trims
+  finish.
+- It's only tested that the coordinator records each new report just as its node wrote it, and so
+  learns of a resize. That no disk overflows is proved either way.
+- It's only tested that the coordinator checks for silence in every tick, and takes its `missing_after` from
+  the scenario.
+- What may be sent, and what may change a disk, is proved for each part of a tick, but not for the few lines
+  that run those parts in turn (`step` and `exchange_messages`).
+- They don't rule out a crash. Some indexes, arithmetic and other conditions are checked at run time, and
+  a check that fails stops the run.
 
 The claims that span the network are in `src/cluster.stet`, and their terms in `src/*_rules.stet` and
 `src/trim_history.stet`.

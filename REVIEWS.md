@@ -85,3 +85,93 @@ should list those jobs as only tested.
 - `Cluster.new` gave the coordinator a `missing_after` of 20, whatever the scenario said.
 - `Node.is_waiting`, which the claim on canceled copies shares with the code, left out blocks of 100 chunks
   or more, so that no node would begin one.
+
+## 2027-01-06, a second review, of commit 0c7ec9d
+
+This one looked where the first didn't. It found two bugs: a repair order that NOTES.md rules out, and slow
+trimming. No panic was seen. The code is unchanged, so the first review's bug is still open too.
+
+### Bug 1: a real loss waits while a retiring node is emptied
+
+d1 is wiped, which leaves x with 2 of its 3 copies. Then a1 retires. Its 40 blocks have both of their copies.
+
+```python
+import json
+print(json.dumps({
+  "racks": [{"name": r, "nodes": [r + "1"]} for r in "abcd"],
+  "blocks": [{"name": f"s{i}", "size": 10, "copies": 2, "on": ["a1", "b1"]} for i in range(40)]
+            + [{"name": "x", "copies": 3, "on": ["b1", "c1", "d1"]}],
+  "events": [{"at": 5, "action": "wipe", "node": "d1"}, {"at": 10, "action": "retire", "node": "a1"}],
+  "network": {"max_delay": 1}, "ticks": 400}))
+```
+
+**What's right:** x is copied first, and is safe at tick 13, as it is when a1 doesn't retire or x is listed
+first. It's the only block that's ever endangered. SPEC.md rescues "the most endangered blocks first", and
+NOTES.md says that "emptying a node waits behind real losses".
+
+**What it did:** it started all 40 safe blocks first, and x was endangered until tick 163. If b1 and c1 are
+also wiped at 100, x is lost, though it survives that when a1 doesn't retire.
+
+This order does follow the tie-break in NOTES.md, since all of these blocks have 2 known copies. So two lines
+there disagree whenever blocks need different numbers of copies. Safe blocks that need 1 copy go ahead of x
+too, and there SPEC.md's "fewest known copies" demands it, so that case is for the owner.
+
+### Bug 2: minutes to trim a few blocks that are on many nodes
+
+Five blocks were put on all 1,000 nodes, as a shared file might be, and now need just 3 copies.
+
+```python
+import json
+print(json.dumps({
+  "racks": [{"name": f"r{r}", "nodes": [f"n{n}" for n in range(r, 1000, 10)]} for r in range(10)],
+  "blocks": [{"name": f"b{b}", "copies": 3, "on": [f"n{n}" for n in range(1000)]} for b in range(5)],
+  "ticks": 1000}))
+```
+
+**What's right:** seconds. There are only 5,000 copies. With `"copies": 1000` the run takes 0.4 s, and
+spreading the same blocks from one node to all of them takes 1 s.
+
+**What it did:** it took 187 s. README.md names this gap, but gives it as "about 4 seconds". One block on
+4,000 nodes took 244 s for 100 ticks. A rack that returns sets it off too. With 20 blocks that have and need
+500 copies, and a rack dark from tick 10 to 200, 1,000 ticks took 99 s, against 0.6 s if it stays dark.
+(These last three were timed beside other runs.)
+
+### For the owner to decide
+
+These follow README.md or NOTES.md, and are numbered on from the first review's. Unless it says otherwise,
+a node's rack is its letter, and `max_delay` is 1.
+
+6. **A repair keeps reading from a long-dead node, while a live holder is idle.** There are a1, b1, c1 and
+   d1, and `missing_after` is 500. x needs 3 copies and is on a1, b1 and c1. a1 loses power at 10, and c1 is
+   wiped at 100. The repair at 105 reads from a1, which is quiet, and never from b1. When b1 is wiped at 400,
+   x has no reachable copy. The owner ruled that a quiet node may be a source, but a high `missing_after` is
+   also the advice for a lossy network.
+7. **A node that keeps rebooting holds a repair for good.** There are a1, b1 and c1. x has size 100, needs
+   2 copies and is on a1. b1 is off for 5 ticks in every 90, so it's never missing and never finishes. After
+   2,000 ticks x still has one copy, and c1 was never tried.
+8. **On a lossy network, a retiring node may in practice never be emptied.** There are 60 nodes in three
+   racks, default delays, 70% loss and a `missing_after` of 1,000, and no node ever goes missing. One holder
+   of a block retires at 10. It's empty at tick 517 if the block needs 10 copies, and at 15,112 if 30. With
+   50, no trim is ordered in 100,000 ticks. README.md says only that trims "take longer".
+9. **A block can be shown as lost, and then be safe.** There are a1 and b1, and every delay is 2. x needs
+   2 copies and is on a1, which is wiped at 10, while the last chunk is on its way. The chart has `1X1`, the
+   period's worst is `lost`, and the exit code is 0. README.md doesn't say that a loss can end.
+10. **A full cluster that started safe can stay endangered once every node is back.** `capacity` is 2 and
+    `transfer_limit` is 1. Blocks x0 to x5 need 2 copies, and are on a3 b1, a1 b2, a2 b2, a3 c1, a2 b1 and
+    a1 c1. b2 is wiped at 10, and a1 and a2 are off from 10 to 100. The repairs and trims leave room only in
+    rack a, so x2 never gets a second rack. This was 1 in 12,000 small, tight clusters that were tried.
+
+### What else was tried
+
+- A separate model of the coordinator and the nodes, written from NOTES.md after reading the code. It
+  predicted every line of the log in 6,000 random scenarios with fixed delays of 1 to 25 ticks, tight disks
+  and every action. That covers each choice of block, source, target and trim, and nodes that wait or drop
+  canceled copies. Each run settled, and repeating every message changed nothing.
+- The three tickets' promises that old scenarios keep their output. The program as it was before each ticket
+  gave the same log, results and exit code on 6,000 scenarios with lost, late and repeated messages.
+- Input through a link, a loop of links, a folder, a pipe and odd file names, and the program piped into
+  itself. A writer and a reader that each stall for 100 s, and output that's closed, full or cut off. Seeds
+  that are zero, negative, at the 64-bit limits or malformed.
+- A 148 MB file of 2 million blocks (7 s for 10 ticks). With 1,000 nodes and 50,000 blocks: a rolling reboot,
+  half of the racks retiring, a blackout with a staged return, and a transfer limit of 1,000. Each took under
+  10 s.

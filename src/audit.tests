@@ -157,8 +157,13 @@ fn could_start(cluster: Cluster, running: [Transfer], block: BlockId) -> Bool {
   })
 }
 
-// Replays the round's new repairs. None passed over a block with fewer copies, and none was left
-// out.
+// The most urgent is the least.
+fn urgency(cluster: Cluster, block: BlockId) -> (Int, Bool) {
+  holders = known_holders(cluster, block)
+  (holders.size, is_enough(cluster, block, holders))
+}
+
+// Replays the round's new repairs. None passed over a more urgent block, and none was left out.
 fn check_priority(cluster: Cluster, step: Step) {
   if cluster.coordinator.peers.any(peer => peer.standing == :awaited) { return }
   transfers = cluster.coordinator.transfers
@@ -172,8 +177,7 @@ fn check_priority(cluster: Cluster, step: Step) {
     expect not could_start(cluster, transfers, block)
     for at in transfers.size - started..transfers.size {
       if could_start(cluster, transfers[..at], block) {
-        expect known_holders(cluster, transfers[at].block).size
-          <= known_holders(cluster, block).size
+        expect urgency(cluster, transfers[at].block) <= urgency(cluster, block)
       } else {
         expect transfers[at].block != block
       }

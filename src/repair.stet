@@ -1,7 +1,7 @@
 // Decides which copies are made in a round.
 import ./messages { Transfer }
 import ./picture { Picture }
-import ./placement { BlockId, NodeId, Site, distinct_racks, rack_count }
+import ./placement { BlockId, NodeId, Site, distinct_racks, meets, rack_count }
 import ./room { Room }
 
 pub spec fn load(transfers: [Transfer], node: Int) -> Int {
@@ -223,6 +223,19 @@ spec fn known_copies(known: Picture, block: BlockId) -> Int {
   if block < known.blocks.size { known.blocks[block].copies.size } else { 0 }
 }
 
+// Whether the block has the copies and racks that it needs, counting those of retiring nodes.
+spec fn has_enough(known: Picture, block: BlockId) -> Bool {
+  block < known.blocks.size
+    and meets(known.blocks[block].copies.map(held => held.site), known.blocks[block].need)
+}
+
+spec fn is_more_urgent(known: Picture, block: BlockId, other: BlockId) -> Bool {
+  known_copies(known, block) < known_copies(known, other)
+    or (known_copies(known, block) == known_copies(known, other)
+      and not has_enough(known, block)
+      and has_enough(known, other))
+}
+
 spec fn are_accurate(known: Picture, turns: [Turn]) -> Bool {
   every turn in turns { turn.copies == known_copies(known, turn.block) }
 }
@@ -235,12 +248,11 @@ spec fn cover_all_repairs(known: Picture, running: [Transfer], turns: [Turn]) ->
   }
 }
 
-// Among repairs that can start, this one's block has the fewest known copies.
+// Among repairs that can start, this one's block has the fewest known copies. If any of those with
+// as few is short of copies or racks, so is this one.
 pub spec fn is_most_urgent(known: Picture, running: [Transfer], repair: Transfer) -> Bool {
   can_start(known, running, repair) and every other: Transfer {
-    if can_start(known, running, other) {
-      known_copies(known, repair.block) <= known_copies(known, other.block)
-    }
+    if can_start(known, running, other) { not is_more_urgent(known, other.block, repair.block) }
   }
 }
 

@@ -13,7 +13,8 @@
    late, repeated or out of order the messages are. A trim is ordered only if those copies are on nodes
    that aren't quiet, however high `missing_after` is.
 2. An unfinished copy never counts as a copy.
-3. Among repairs that can start, the block with the fewest known copies goes first.
+3. Among repairs that can start, the block with the fewest known copies goes first, and among those, one
+   that's short of copies or racks goes before one that isn't.
 4. No node takes part in more transfers at once than its limit, which covers both sending and receiving.
 5. Once failures and resizes stop, every block that still has a reachable copy gets back to its required
    copies and racks, extras are removed and retiring nodes are emptied, if enough nodes and racks with
@@ -49,8 +50,8 @@
   the canceled copies, the node drops all of those. Otherwise it drops nothing, goes on with its other
   transfers, even later ones, and tries again each tick. Neither dropping nor waiting is logged, and a
   copy that waits still counts toward the transfer limits.
-- Among blocks with equally few known copies, the one with the fewest transfers under way goes first,
-  then the one in the fewest racks, and then the first in the scenario.
+- Among blocks that rule 3 ranks alike, the one with the fewest transfers under way goes first, then the
+  one in the fewest racks, and then the first in the scenario.
 - A copy is read from the least busy holder. It's written to a new rack if one can take it, then to
   the node with the most free room, and then to the one with the fewest blocks.
 - A copy in a rack that already has one is a repair, while the block is short of copies and no node
@@ -69,8 +70,7 @@
   with the least free room once the round's repairs are planned, and then the one on the node with the
   most blocks. That copy may be on a quiet node. The trim waits until enough of the others are confirmed,
   and isn't called back once it's ordered. Copies are never moved just to balance the nodes or make room.
-- A retiring node's copies count as known when ranking repairs, and as real on the timeline. So
-  emptying a node waits behind real losses. Retirement can't be undone.
+- A retiring node's copies count as real on the timeline. Retirement can't be undone.
 - A wiped node keeps its name, its report count and the number of its latest orders.
 - Events in the same tick happen in the scenario's order, before anything else in that tick. One that
   changes nothing, such as powering on a running node, is allowed. A message that's already on its way

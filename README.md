@@ -108,6 +108,11 @@ isn't *quiet*. A node is quiet once no new report from it has arrived for four t
 however high `missing_after` is. A node can still fail after it confirms, and its word stands until it's
 quiet, is missing or reports again. That's why `backups` is endangered at tick 201 above.
 
+The block with the fewest known copies is repaired first. Among blocks with equally few, one that's short
+of copies or racks goes before one that isn't. Both go by known copies, including a retiring node's. So
+emptying a node waits behind real losses, with one limit: a safe block that has fewer copies still goes
+first. A block with 2 of its 3 copies waits while a retiring node's single-copy blocks are moved.
+
 The coordinator works out each node's free room from its newest report, so it learns of a deletion or a
 resize only once that's reported. A node goes by its new capacity at once, and may be told to fetch more
 than it can hold. It then drops its canceled copies if that's enough, and otherwise waits. Neither shows
@@ -135,9 +140,9 @@ explained above, and the limits of the proofs follow the list.
 - **Unfinished copies.** A node counts a copy as finished only once it has received every chunk. It reports
   only finished copies, and sends chunks only from those. Known copies come from reports alone.
 - **Repair order.** Each repair that the coordinator starts is for a block with the fewest known copies,
-  among those that can start. Once every node has reported or gone missing, a round leaves none that
-  could start. A transfer that's under way can keep a more urgent one waiting, but only while it's still
-  needed and possible.
+  among those that can start. If one with as few is short of copies or racks, so is the one that's chosen.
+  Once every node has reported or gone missing, a round leaves none that could start. A transfer that's
+  under way can keep a more urgent one waiting, but only while it's still needed and possible.
 - **Transfer limits.** No node ever has more transfers than its limit, and it asks for, sends and
   takes chunks only for those.
 - **Capacity.** A node's finished and unfinished copies, each at its whole size, never exceed its capacity,

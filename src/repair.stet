@@ -185,12 +185,13 @@ fn Plan.best_repair(self, block: BlockId) -> Transfer? {
   Transfer { block, chunks: @known.blocks[block].chunks, source, target }
 }
 
-// A block's place in the queue. Among blocks with as few copies, one that nothing is being done for
-// goes first, and then the one in the fewest racks.
-data Turn { copies: Size, under_way: Size, racks: Size, block: BlockId }
+// A block's place in the queue. Among blocks with as few copies, one that's short of copies or
+// racks goes first, then one that nothing is being done for, and then the one in the fewest racks.
+data Turn { copies: Size, has_enough: Bool, under_way: Size, racks: Size, block: BlockId }
 
 fn goes_before(a: Turn, b: Turn) -> Bool {
-  (a.copies, a.under_way, a.racks, a.block) < (b.copies, b.under_way, b.racks, b.block)
+  (a.copies, a.has_enough, a.under_way, a.racks, a.block)
+    < (b.copies, b.has_enough, b.under_way, b.racks, b.block)
 }
 
 // The turns of all the blocks that lack something.
@@ -208,10 +209,12 @@ fn Plan.turns(self) -> List<Turn> {
 
     staying = block.staying()
     if block.need.is_met_by(staying) { continue }
+    sites = block.copies.map(held => held.site)
     turns.push(Turn {
-      copies: block.copies.size,
+      copies: sites.size,
+      has_enough: block.need.is_met_by(sites),
       under_way: @incoming[id].size,
-      racks: rack_count(block.copies.map(held => held.site)),
+      racks: rack_count(sites),
       block: id,
     })
   }
@@ -237,7 +240,10 @@ spec fn is_more_urgent(known: Picture, block: BlockId, other: BlockId) -> Bool {
 }
 
 spec fn are_accurate(known: Picture, turns: [Turn]) -> Bool {
-  every turn in turns { turn.copies == known_copies(known, turn.block) }
+  every turn in turns {
+    turn.copies == known_copies(known, turn.block)
+      and turn.has_enough == has_enough(known, turn.block)
+  }
 }
 
 spec fn cover_all_repairs(known: Picture, running: [Transfer], turns: [Turn]) -> Bool {
@@ -280,7 +286,7 @@ pub fn Plan.fill(edit self) {
     // A block that can't start now can't later in this round, so it leaves the queue.
     repair = @best_repair(turn.block) else continue
 
-    // Every block that could start is in the queue, and this one had the fewest copies there.
+    // Every block that could start is in the queue, and this one was the most urgent there.
     prove is_most_urgent(@known, @transfers, repair)
     proof starting_enables_nothing(@known, @transfers, repair)
     @add(repair)

@@ -50,6 +50,15 @@ test "a tie goes to fewer transfers under way, then to fewer racks, then to the 
   expect planned(known, [(0, 0, 3)])[1..].map(each => each.0) == [3, 1, 2, 0]
 }
 
+test "a short block goes before a safe one with as many copies, even with a transfer under way" {
+  var known = in_racks([0, 1, 2, 3, 4], transfer_limit: 9)
+  known.hosts[0].is_retiring = true
+  add_block(edit known, [0, 1], 2, 2)
+  add_block(edit known, [1, 2], 4, 2)
+  add_block(edit known, [0], 1, 1)
+  expect planned(known, [(1, 1, 3)])[1..].map(each => each.0) == [2, 1, 0]
+}
+
 test "a copy is read from the least busy holder, and written to the emptiest node" {
   var known = in_racks([0, 1, 2, 3], transfer_limit: 2)
   known.hosts[2].stored = 5

@@ -1208,3 +1208,107 @@ test "the fewest copies go first, and then the blocks that are short of copies o
 
   expect_log(input, stdout)
 }
+
+test "a repair reads from a live holder, and not from one that's long been quiet" with scenarios {
+  input = """
+    \{
+      "racks": [
+        \{"name": "a", "nodes": ["a1"]},
+        \{"name": "b", "nodes": ["b1"]},
+        \{"name": "c", "nodes": ["c1"]},
+        \{"name": "d", "nodes": ["d1"]}
+      ],
+      "blocks": [\{"name": "x", "size": 1, "copies": 3, "on": ["a1", "b1", "c1"]}],
+      "events": [
+        \{"at": 10, "action": "power_off", "node": "a1"},
+        \{"at": 100, "action": "wipe", "node": "c1"},
+        \{"at": 400, "action": "wipe", "node": "b1"}
+      ],
+      "ticks": 450,
+      "network": \{"min_delay": 1, "max_delay": 1},
+      "missing_after": 500
+    }
+    """
+
+  stdout = """
+       10  a1 loses power
+      100  c1 loses its data
+      105  coordinator: copy x from b1 to c1 (2 known copies)
+      108  c1 finishes a copy of x
+      115  coordinator: done copying x from b1 to c1
+      400  b1 loses its data
+      405  coordinator: copy x from c1 to b1 (2 known copies)
+      408  b1 finishes a copy of x
+      415  coordinator: done copying x from c1 to b1
+
+    Timeline, with 8 ticks to a column
+    tick  0         80        160       240       320       400
+    x     .22222222222112222222222222222222222222222222222221222222
+    . safe   1-9 or + endangered, with that many copies   0 unreachable   X lost
+
+    block  from  safe at  ticks  fewest copies  fewest racks  worst
+    x        10        -    440         1 of 3        1 of 2  endangered
+
+    Blocks after 450 ticks: 0 safe, 1 endangered, 0 unreachable, 0 lost.
+
+    """
+
+  expect_log(input, stdout, exit_code: 1)
+}
+
+test "a block waits for a quiet holder, whose transfer under way goes on" with scenarios {
+  input = """
+    \{
+      "racks": [
+        \{"name": "a", "nodes": ["a1"]},
+        \{"name": "b", "nodes": ["b1"]},
+        \{"name": "c", "nodes": ["c1"]},
+        \{"name": "d", "nodes": ["d1"]},
+        \{"name": "e", "nodes": ["e1"]}
+      ],
+      "blocks": [
+        \{"name": "x", "size": 40, "copies": 2, "on": ["a1", "d1"]},
+        \{"name": "y", "size": 1, "copies": 2, "on": ["a1", "e1"]}
+      ],
+      "events": [
+        \{"at": 10, "action": "power_off", "node": "b1"},
+        \{"at": 50, "action": "wipe", "node": "d1"},
+        \{"at": 60, "action": "disconnect", "node": "a1"},
+        \{"at": 85, "action": "wipe", "node": "e1"},
+        \{"at": 100, "action": "reconnect", "node": "a1"}
+      ],
+      "ticks": 180,
+      "network": \{"min_delay": 1, "max_delay": 1},
+      "missing_after": 200
+    }
+    """
+
+  stdout = """
+       10  b1 loses power
+       50  d1 loses its data
+       55  coordinator: copy x from a1 to c1 (1 known copy)
+       60  a1 is disconnected
+       85  e1 loses its data
+      100  a1 is reconnected
+      105  coordinator: copy y from a1 to d1 (1 known copy)
+      108  d1 finishes a copy of y
+      110  coordinator: done copying y from a1 to d1
+      137  c1 finishes a copy of x
+      140  coordinator: done copying x from a1 to c1
+
+    Timeline, with 3 ticks to a column
+    tick  0         30        60        90        120       150
+    x     ................111100000000000000111111111111..............
+    y     ....................1111111100000011........................
+    . safe   1-9 or + endangered, with that many copies   0 unreachable   X lost
+
+    block  from  safe at  ticks  fewest copies  fewest racks  worst
+    x        50      137     87         0 of 2        0 of 2  unreachable
+    y        60      108     48         0 of 2        0 of 2  unreachable
+
+    Blocks after 180 ticks: 2 safe, 0 endangered, 0 unreachable, 0 lost.
+
+    """
+
+  expect_log(input, stdout)
+}

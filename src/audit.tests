@@ -28,13 +28,18 @@ pub fn Audit.step(edit self, edit cluster: Cluster) {
   check_room(before, cluster, step)
   @check_known_capacities(cluster)
   @check_standing(before, cluster, step)
-  @trims.check(before, cluster, step, @heard_at)
+  talking = @heard_at.filter_map((node, at) => {
+    if step.at - at < 4 * cluster.scenario.report_every { some(node) } else { none }
+  })
+
+  @trims.check(before, cluster, step, talking)
   check_requests(before, cluster)
   @note_chunks(before, cluster, step)
   for event in step.events {
     match event {
       :deleted(_, _) => @deletions += 1
       :stored(block, node) => @check_new_copy(cluster, block, node)
+      :decided(:started(each, _)) => expect talking.has(each.source) and talking.has(each.target)
       else => {}
     }
   }
@@ -55,7 +60,10 @@ pub fn Audit.step(edit self, edit cluster: Cluster) {
       or step.events.any(event => event is :decided(:started(started, _)) and started == transfer)
   }
 
-  if step.at % cluster.scenario.report_every == 0 { check_priority(cluster, step) }
+  if step.at % cluster.scenario.report_every == 0 {
+    check_kept(before, cluster, step)
+    check_priority(cluster, step, talking)
+  }
 }
 
 pub fn nodes_where(cluster: Cluster, is_wanted: fn(NodeId) -> Bool) -> List<NodeId> {
@@ -135,9 +143,10 @@ fn promised(cluster: Cluster, running: [Transfer], node: NodeId) -> List<BlockId
     + running.filter(each => each.target == node).map(each => each.block)
 }
 
-fn could_start(cluster: Cluster, running: [Transfer], block: BlockId) -> Bool {
+// Whether two of these nodes could be making a copy that the block lacks.
+fn could_copy(cluster: Cluster, running: [Transfer], block: BlockId, among: [NodeId]) -> Bool {
   peers = cluster.coordinator.peers
-  free = nodes_where(cluster, node => {
+  free = among.filter(node => {
     running.count(each => each.source == node or each.target == node)
       < cluster.scenario.layout.nodes[node].transfer_limit
   })
@@ -157,6 +166,22 @@ fn could_start(cluster: Cluster, running: [Transfer], block: BlockId) -> Bool {
   })
 }
 
+// A transfer under way goes on just while it's needed and possible, whether or not an end is quiet.
+fn check_kept(before: Cluster, after: Cluster, step: Step) {
+  var kept = List<Transfer>()
+  for each in before.coordinator.transfers {
+    holders = known_holders(after, each.block)
+    if holders.has(each.source)
+        and not holders.has(each.target)
+        and could_copy(after, kept, each.block, [each.source, each.target]) {
+      kept.push(each)
+    }
+  }
+
+  started = step.events.count(event => event is :decided(:started(_, _)))
+  expect after.coordinator.transfers[..after.coordinator.transfers.size - started] == kept
+}
+
 // The most urgent is the least.
 fn urgency(cluster: Cluster, block: BlockId) -> (Int, Bool) {
   holders = known_holders(cluster, block)
@@ -164,7 +189,8 @@ fn urgency(cluster: Cluster, block: BlockId) -> (Int, Bool) {
 }
 
 // Replays the round's new repairs. None passed over a more urgent block, and none was left out.
-fn check_priority(cluster: Cluster, step: Step) {
+// `talking` has the nodes that aren't quiet.
+fn check_priority(cluster: Cluster, step: Step, talking: [NodeId]) {
   if cluster.coordinator.peers.any(peer => peer.standing == :awaited) { return }
   transfers = cluster.coordinator.transfers
   for each in transfers {
@@ -174,9 +200,9 @@ fn check_priority(cluster: Cluster, step: Step) {
 
   started = step.events.count(event => event is :decided(:started(_, _)))
   for block in 0..cluster.scenario.layout.blocks.size {
-    expect not could_start(cluster, transfers, block)
+    expect not could_copy(cluster, transfers, block, talking)
     for at in transfers.size - started..transfers.size {
-      if could_start(cluster, transfers[..at], block) {
+      if could_copy(cluster, transfers[..at], block, talking) {
         expect urgency(cluster, transfers[at].block) <= urgency(cluster, block)
       } else {
         expect transfers[at].block != block

@@ -285,6 +285,19 @@ test "the cluster settles on a network that stays lossy, when missing_after is h
   check_settled(cluster)
 }
 
+// A node is quiet in two rounds of three here, and each copy takes hundreds of rounds.
+test "a long copy is never stopped on a network where nodes are mostly quiet" {
+  var cluster = Cluster.new(Scenario {
+    ..one_block([(0, :wipe, 0)], size: 20),
+    missing_after: 10_000,
+    network: Conditions { loss_percent: 90 },
+    seed: each(1..=5),
+  })
+
+  expect not cluster.run_until(10_000).any(event => event is :decided(:canceled(_)))
+  check_settled(cluster)
+}
+
 // The audit once took a finished copy for an unfinished one in this storm.
 test "every rule holds when chunks are on their way as a transfer restarts" {
   _ = weather(storm(319))

@@ -123,6 +123,13 @@ pub fn Coordinator.run_round(edit self, now: Tick) -> Outcome {
     (old @transfers).has(transfer) or is_most_urgent(known, @transfers[..at], transfer)
   }
 
+  // No repair starts from or to a node that's quiet.
+  claim every transfer in @transfers {
+    (old @transfers).has(transfer) or every node, peer in old @peers {
+      not transfer.involves(node) or now - peer.heard_at < 4 * @report_every
+    }
+  }
+
   // Only a transfer that's still needed and possible is kept ahead of the queue.
   claim every at, transfer in @transfers { can_start(known, @transfers[..at], transfer) }
 

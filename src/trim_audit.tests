@@ -19,18 +19,8 @@ pub type TrimAudit {
 
 pub fn TrimAudit.new() -> TrimAudit { TrimAudit {} }
 
-// `heard_at` has the tick at which each node's newest report arrived.
-pub fn TrimAudit.check(
-  edit self,
-  before: Cluster,
-  after: Cluster,
-  step: Step,
-  heard_at: Map<NodeId, Tick>,
-) {
-  talking = heard_at.filter_map((node, at) => {
-    if step.at - at < 4 * after.scenario.report_every { some(node) } else { none }
-  })
-
+// `talking` has the nodes that aren't quiet.
+pub fn TrimAudit.check(edit self, before: Cluster, after: Cluster, step: Step, talking: [NodeId]) {
   for event in step.events {
     match event {
       :deleted(block, node) => @check_deletion(after, block, node)
@@ -82,7 +72,6 @@ fn TrimAudit.confirmed(self, cluster: Cluster, block: BlockId, grounds: Grounds)
   })
 }
 
-// `talking` has the nodes that aren't quiet.
 fn TrimAudit.check_order(
   edit self,
   cluster: Cluster,

@@ -26,6 +26,7 @@
 9. A node's finished and unfinished copies never exceed its capacity, however late, repeated or out of
    order the messages are, and however it's resized.
 10. Room changes nothing in the run or the output of a scenario that has no capacities.
+11. No repair starts from or to a quiet node.
 
 ## Other rules
 
@@ -62,8 +63,8 @@
   or overtaken report is no sign of life. A quiet node's copies aren't confirmed, whether for trimming
   an extra or for emptying a retiring node. Its next new report ends that, and the surplus doesn't have
   to be noticed afresh.
-- Being quiet changes nothing else. Until the node is missing its copies are known, so no repair starts
-  for them, and it may be a source or a target.
+- A quiet node is passed over as if it couldn't take the copy, so a block that's short of copies may get one
+  in a rack that it already has, while the nodes of the other racks are quiet.
 - A block that's short of racks isn't trimmed, even if the extra copy shares a rack with another. So a
   retiring node isn't emptied while too few other nodes or racks are up.
 - A trim takes a retiring node's copy first, then one from the block's most crowded rack, then the one

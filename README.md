@@ -108,6 +108,10 @@ isn't *quiet*. A node is quiet once no new report from it has arrived for four t
 however high `missing_after` is. A node can still fail after it confirms, and its word stands until it's
 quiet, is missing or reports again. That's why `backups` is endangered at tick 201 above.
 
+No repair starts from or to a quiet node. If only a quiet node would do, the block waits and holds up no
+other. A quiet node's copies are still known, so they aren't replaced until it's missing. Nor is a transfer
+stopped because an end is quiet, so one whose node dies partway holds its block until that node is missing.
+
 The block with the fewest known copies is repaired first. Among blocks with equally few, one that's short
 of copies or racks goes before one that isn't. Both go by known copies, including a retiring node's. So
 emptying a node waits behind real losses, with one limit: a safe block that has fewer copies still goes
@@ -120,8 +124,9 @@ in the log.
 
 The cluster is only sure to settle where each node's reports arrive less than `missing_after` apart. On a
 lossier network, healthy nodes keep seeming missing, so repairs start over and extras keep being made
-and trimmed. The cure is a higher `missing_after`. Trims take longer where nodes are often quiet, since
-enough of a block's copies have to be confirmed in the same round.
+and trimmed. The cure is a higher `missing_after`. Where nodes are often quiet, a repair waits for a round
+in which neither end is. Trims take longer too, since enough of a block's copies have to be confirmed in the
+same round.
 
 ## What's proved
 
@@ -161,9 +166,10 @@ explained above, and the limits of the proofs follow the list.
 - **Missing nodes.** A node's silence is timed from when its newest report arrived, so a repeated or
   overtaken one doesn't end it. When the coordinator checks for silence, it marks as missing just the nodes
   that have been silent for `missing_after` ticks. Only a new report brings one back.
-- **Quiet nodes.** A quiet node doesn't change whether a surplus is noticed, or which copy is chosen to go.
-  It only delays the decision to trim, until enough of the other copies are confirmed. If `missing_after` is
-  at most four times `report_every`, a check for silence marks every quiet node as missing.
+- **Quiet nodes.** No repair starts from or to a quiet node. Given the round's repairs, a quiet node doesn't
+  change whether a surplus is noticed, or which copy is chosen to go. It only delays the decision to trim,
+  until enough of the other copies are confirmed. If `missing_after` is at most four times `report_every`, a
+  check for silence marks every quiet node as missing.
 
 The proofs stop in these places:
 
@@ -193,6 +199,7 @@ repeated messages (`src/*audit.tests`):
 - that a silent node goes missing on time, and that no disk changes without a line in the log
 - that once failures and resizes stop, blocks are repaired, extras are trimmed and retiring nodes are
   emptied, as far as there's room, even where nodes are often quiet
+- that a transfer under way goes on while it's needed and possible, even if an end is quiet
 - that the log says which resizes were carried out
 - which block, source, target or surplus copy is chosen when several would do
 - that a node begins its copies in order, and drops the canceled ones all together and only when it must

@@ -4,7 +4,7 @@ import ./layout { Layout, Tick }
 import ./messages { Orders, Report, Round, Transfer }
 import ./peer { Peer }
 import ./placement { BlockId, NodeId, Positive, meets }
-import ./repair { Plan, can_start, is_most_urgent, is_whole }
+import ./repair { Plan, can_run, can_start, is_most_urgent, is_whole }
 import ./survey { reported_copies, survey }
 import ./transfer_rules { is_full_size }
 import ./trim { Deletion, Trimmer, confirmed_elsewhere, has_surplus }
@@ -119,8 +119,9 @@ pub fn Coordinator.run_round(edit self, now: Tick) -> Outcome {
 
   // Each new repair is the most urgent that could start, and none that could start is left out.
   spec known = survey(old @layout, old @peers)
+  spec quiet = (old self).who_is_quiet(now)
   claim every at, transfer in @transfers {
-    (old @transfers).has(transfer) or is_most_urgent(known, @transfers[..at], transfer)
+    (old @transfers).has(transfer) or is_most_urgent(known, quiet, @transfers[..at], transfer)
   }
 
   // No repair starts from or to a node that's quiet.
@@ -131,10 +132,10 @@ pub fn Coordinator.run_round(edit self, now: Tick) -> Outcome {
   }
 
   // Only a transfer that's still needed and possible is kept ahead of the queue.
-  claim every at, transfer in @transfers { can_start(known, @transfers[..at], transfer) }
+  claim every at, transfer in @transfers { can_run(known, @transfers[..at], transfer) }
 
   claim if (old @peers).all(peer => peer.standing is not :awaited) {
-    every repair: Transfer { not can_start(known, @transfers, repair) }
+    every repair: Transfer { not can_start(known, quiet, @transfers, repair) }
   }
 
   claim every node, orders in result.orders {
@@ -169,7 +170,7 @@ pub fn Coordinator.run_round(edit self, now: Tick) -> Outcome {
   claim every block, _ in old @latest_trims { @latest_trims.has(block) }
   claim every block, trim in @latest_trims {
     identical((old @latest_trims).get(block), some(trim))
-      or (identical(trim.peers, old @peers) and trim.is_quiet == (old self).who_is_quiet(now))
+      or (identical(trim.peers, old @peers) and trim.is_quiet == quiet)
   }
 
   // No two nodes are told to delete the same block, each relying on the other's copy.
@@ -181,14 +182,14 @@ pub fn Coordinator.run_round(edit self, now: Tick) -> Outcome {
 
   @round += 1
   var plan = Plan.new(survey(@layout, @peers)), decisions = List<Decision>()
+  is_quiet = @peers.map(peer => peer.is_quiet(now, @report_every))
+  prove is_quiet == quiet
 
   // Until every node is accounted for, a block may only seem to be short of copies.
   is_ready = @peers.all(peer => peer.standing is not :awaited)
-  if is_ready { schedule(edit plan, @transfers, edit decisions) }
+  if is_ready { schedule(edit plan, @transfers, is_quiet, edit decisions) }
   @transfers = plan.transfers
 
-  is_quiet = @peers.map(peer => peer.is_quiet(now, @report_every))
-  prove is_quiet == (old self).who_is_quiet(now)
   deletions = @trimmer.decide(plan.known, plan.free_room, @round, is_quiet)
   @latest_trims =
     proof_only(with_trims(@latest_trims, deletions, (old @trimmer).noticed_in, is_quiet, @peers))
@@ -227,22 +228,25 @@ fn expect_deletions(edit peers: [Peer], deletions: [Deletion], round: Round) {
 }
 
 // A transfer that's under way and still useful is never interrupted for a more urgent one.
-fn schedule(edit plan: Plan, under_way: [Transfer], edit decisions: List<Decision>) {
+fn schedule(
+  edit plan: Plan,
+  under_way: [Transfer],
+  is_quiet: [Bool],
+  edit decisions: List<Decision>,
+) {
   proved require plan.transfers.is_empty()
   proved require every transfer in under_way { is_whole(plan.known, transfer) }
   claim plan.known == (old plan).known
-  claim every repair: Transfer { not can_start(plan.known, plan.transfers, repair) }
-  claim every at, transfer in plan.transfers {
-    can_start(plan.known, plan.transfers[..at], transfer)
-  }
+  claim every repair: Transfer { not can_start(plan.known, is_quiet, plan.transfers, repair) }
+  claim every at, transfer in plan.transfers { can_run(plan.known, plan.transfers[..at], transfer) }
 
   claim every at, transfer in plan.transfers {
-    under_way.has(transfer) or is_most_urgent(plan.known, plan.transfers[..at], transfer)
+    under_way.has(transfer) or is_most_urgent(plan.known, is_quiet, plan.transfers[..at], transfer)
   }
 
   for transfer in under_way {
     // The proof goes through without this, but only by a much longer search.
-    invariant every at, kept in plan.transfers { can_start(plan.known, plan.transfers[..at], kept) }
+    invariant every at, kept in plan.transfers { can_run(plan.known, plan.transfers[..at], kept) }
 
     if plan.carry_over(transfer) { continue }
     has_arrived = plan.known.blocks[transfer.block].is_on(transfer.target)
@@ -250,7 +254,7 @@ fn schedule(edit plan: Plan, under_way: [Transfer], edit decisions: List<Decisio
   }
 
   carried = plan.transfers.size
-  plan.fill()
+  plan.fill(is_quiet)
   for transfer in plan.transfers[carried..] {
     decisions.push(:started(transfer, plan.known.blocks[transfer.block].copies.size))
   }

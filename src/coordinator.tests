@@ -157,11 +157,20 @@ test "a repeated or overtaken report doesn't end a node's quiet" {
   expect coordinator.next_trims(30) == [0]
 }
 
-test "a quiet node is still a source and a target" {
+test "a repair starts once neither end is quiet, and goes on when both are again" {
   var coordinator = Coordinator.new(four_nodes().layout, report_every: 5, missing_after: 200)
   coordinator.hear_from(0, holders: [0], empty: [1, 2, 3])
+  coordinator.hear_from(80, holders: [], empty: [2])
+  coordinator.hear_from(99, holders: [0], empty: [])
   expect coordinator.check_silence(100).is_empty()
-  expect coordinator.run_round(100).decisions == [:started(transfer(0, 1), 1)]
+  expect coordinator.run_round(100).decisions.is_empty()
+
+  coordinator.hear_from(101, holders: [], empty: [3])
+  expect coordinator.run_round(120).decisions.is_empty()
+
+  coordinator.hear_from(121, holders: [0], empty: [3])
+  expect coordinator.run_round(140).decisions == [:started(transfer(0, 3), 1)]
+  expect coordinator.run_round(195).orders[3].transfers == [transfer(0, 3)]
 }
 
 test "no node is quiet when four times report_every is more than any tick" {

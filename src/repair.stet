@@ -53,12 +53,26 @@ spec fn is_target(known: Picture, running: [Transfer], block: BlockId, node: Nod
     and (adds_a_copy or adds_a_rack)
 }
 
-// A repair can start if a node with a known copy has a slot for another transfer, and so does one
+// A repair can run if a node with a known copy has a slot for another transfer, and so does one
 // that's present and staying, where a copy would fit and give the block something that it lacks.
-pub spec fn can_start(known: Picture, running: [Transfer], repair: Transfer) -> Bool {
+pub spec fn can_run(known: Picture, running: [Transfer], repair: Transfer) -> Bool {
   holds(known, repair.block, repair.source)
     and has_slot(known, running, repair.source)
     and is_target(known, running, repair.block, repair.target)
+}
+
+// A quiet node may be long dead, so nothing new is asked of it. But on a lossy network it's often
+// well, and a transfer that was stopped for that might never finish. `is_quiet` has an item for
+// each node.
+pub spec fn can_start(
+  known: Picture,
+  is_quiet: [Bool],
+  running: [Transfer],
+  repair: Transfer,
+) -> Bool {
+  can_run(known, running, repair)
+    and is_quiet.get(repair.source) == false
+    and is_quiet.get(repair.target) == false
 }
 
 pub spec fn is_whole(known: Picture, transfer: Transfer) -> Bool {
@@ -127,7 +141,7 @@ fn Plan.would_help(self, block: BlockId, expected: [Site], node: NodeId) -> Bool
 }
 
 fn Plan.add(edit self, transfer: Transfer) {
-  proved require can_start(@known, @transfers, transfer) and is_whole(@known, transfer)
+  proved require can_run(@known, @transfers, transfer) and is_whole(@known, transfer)
   claim @known == old @known and @transfers == old @transfers + [transfer]
 
   @transfers.push(transfer)
@@ -138,11 +152,11 @@ fn Plan.add(edit self, transfer: Transfer) {
   @incoming[transfer.block].push(site)
 }
 
-// Keeps a transfer from the last round if it could start now. So it's dropped once it has finished,
+// Keeps a transfer from the last round if it can still run. So it's dropped once it has finished,
 // an end has gone missing, its source has lost the block, or it no longer fits or is needed.
 pub fn Plan.carry_over(edit self, transfer: Transfer) -> Bool {
   proved require is_whole(@known, transfer)
-  claim result == can_start(@known, old @transfers, transfer)
+  claim result == can_run(@known, old @transfers, transfer)
   claim @known == old @known
   claim @transfers == if result { old @transfers + [transfer] } else { old @transfers }
 
@@ -155,25 +169,32 @@ pub fn Plan.carry_over(edit self, transfer: Transfer) -> Bool {
 
 // Reads from the least busy holder. Writes to a new rack if it can, then to the node with the most
 // free room, and then to the one with the fewest blocks.
-fn Plan.best_repair(self, block: BlockId) -> Transfer? {
+fn Plan.best_repair(self, block: BlockId, is_quiet: [Bool]) -> Transfer? {
   claim if result is some(repair) {
-    repair.block == block and can_start(@known, @transfers, repair) and is_whole(@known, repair)
+    repair.block == block
+      and can_start(@known, is_quiet, @transfers, repair)
+      and is_whole(@known, repair)
   } else {
     every repair: Transfer {
-      repair.block != block or not can_start(@known, @transfers, repair)
+      repair.block != block or not can_start(@known, is_quiet, @transfers, repair)
     }
   }
 
-  sources = @known.blocks[block].copies.filter(held => @is_free(held.site.node))
+  sources = @known.blocks[block].copies.filter(
+    held => @is_free(held.site.node) and not is_quiet[held.site.node]
+  )
   source = (try sources.min_by(held => @busy[held.site.node])).site.node
   expected = @expected(block)
   var targets = List<NodeId>()
   for node in 0..@known.hosts.size {
     invariant every other: NodeId {
-      targets.has(other) == (other < node and is_target(@known, @transfers, block, other))
+      targets.has(other)
+        == (other < node
+          and is_quiet.get(other) == false
+          and is_target(@known, @transfers, block, other))
     }
 
-    if @would_help(block, expected, node) { targets.push(node) }
+    if not is_quiet[node] and @would_help(block, expected, node) { targets.push(node) }
   }
 
   target = try targets.min_by(node => {
@@ -196,13 +217,18 @@ fn goes_before(a: Turn, b: Turn) -> Bool {
 
 // The turns of all the blocks that lack something.
 fn Plan.turns(self) -> List<Turn> {
-  claim are_accurate(@known, result) and cover_all_repairs(@known, @transfers, result)
+  claim are_accurate(@known, result)
+  claim every repair: Transfer {
+    if can_run(@known, @transfers, repair) {
+      any turn in result { turn.block == repair.block }
+    }
+  }
 
   var turns = List<Turn>()
   for id, block in @known.blocks {
     invariant are_accurate(@known, turns)
     invariant every repair: Transfer {
-      if repair.block < id and can_start(@known, @transfers, repair) {
+      if repair.block < id and can_run(@known, @transfers, repair) {
         any turn in turns { turn.block == repair.block }
       }
     }
@@ -246,9 +272,14 @@ spec fn are_accurate(known: Picture, turns: [Turn]) -> Bool {
   }
 }
 
-spec fn cover_all_repairs(known: Picture, running: [Transfer], turns: [Turn]) -> Bool {
+spec fn cover_all_repairs(
+  known: Picture,
+  is_quiet: [Bool],
+  running: [Transfer],
+  turns: [Turn],
+) -> Bool {
   every repair: Transfer {
-    if can_start(known, running, repair) {
+    if can_start(known, is_quiet, running, repair) {
       any turn in turns { turn.block == repair.block }
     }
   }
@@ -256,46 +287,60 @@ spec fn cover_all_repairs(known: Picture, running: [Transfer], turns: [Turn]) ->
 
 // Among repairs that can start, this one's block has the fewest known copies. If any of those with
 // as few is short of copies or racks, so is this one.
-pub spec fn is_most_urgent(known: Picture, running: [Transfer], repair: Transfer) -> Bool {
-  can_start(known, running, repair) and every other: Transfer {
-    if can_start(known, running, other) { not is_more_urgent(known, other.block, repair.block) }
+pub spec fn is_most_urgent(
+  known: Picture,
+  is_quiet: [Bool],
+  running: [Transfer],
+  repair: Transfer,
+) -> Bool {
+  can_start(known, is_quiet, running, repair) and every other: Transfer {
+    if can_start(known, is_quiet, running, other) {
+      not is_more_urgent(known, other.block, repair.block)
+    }
   }
 }
 
 // Starts repairs, the most urgent first, until no more can start.
-pub fn Plan.fill(edit self) {
+pub fn Plan.fill(edit self, is_quiet: [Bool]) {
   claim @known == old @known and (old @transfers).is_prefix_of(@transfers)
   claim every at in (old @transfers).size..@transfers.size {
-    is_most_urgent(@known, @transfers[..at], @transfers[at])
+    is_most_urgent(@known, is_quiet, @transfers[..at], @transfers[at])
   }
 
-  claim every repair: Transfer { not can_start(@known, @transfers, repair) }
+  claim every repair: Transfer { not can_start(@known, is_quiet, @transfers, repair) }
 
   var queue = Heap.of(@turns(), goes_before)
   loop {
     invariant is_heap(queue.items(), goes_before) and are_accurate(@known, queue.items())
-    invariant cover_all_repairs(@known, @transfers, queue.items())
+    invariant cover_all_repairs(@known, is_quiet, @transfers, queue.items())
 
     // Each repair that's been added so far was the most urgent at its turn.
     invariant every at in (old @transfers).size..@transfers.size {
-      is_most_urgent(@known, @transfers[..at], @transfers[at])
+      is_most_urgent(@known, is_quiet, @transfers[..at], @transfers[at])
     }
 
     turn = queue.pop(goes_before) else return
 
     // A block that can't start now can't later in this round, so it leaves the queue.
-    repair = @best_repair(turn.block) else continue
+    repair = @best_repair(turn.block, is_quiet) else continue
 
     // Every block that could start is in the queue, and this one was the most urgent there.
-    prove is_most_urgent(@known, @transfers, repair)
-    proof starting_enables_nothing(@known, @transfers, repair)
+    prove is_most_urgent(@known, is_quiet, @transfers, repair)
+    proof starting_enables_nothing(@known, is_quiet, @transfers, repair)
     @add(repair)
     queue.push(Turn { ..turn, under_way: turn.under_way + 1 }, goes_before)
   }
 }
 
-proof fn starting_enables_nothing(known: Picture, running: [Transfer], started: Transfer) {
+proof fn starting_enables_nothing(
+  known: Picture,
+  is_quiet: [Bool],
+  running: [Transfer],
+  started: Transfer,
+) {
   claim every repair: Transfer {
-    if can_start(known, running + [started], repair) { can_start(known, running, repair) }
+    if can_start(known, is_quiet, running + [started], repair) {
+      can_start(known, is_quiet, running, repair)
+    }
   }
 }

@@ -1,13 +1,17 @@
 import ./pictures { add_block, in_racks }
 
 // Returns each transfer as (block, source, target).
-fn planned(known: Picture, running: [(Int, Int, Int)] = []) -> List<(Int, Int, Int)> {
+fn planned(
+  known: Picture,
+  running: [(Int, Int, Int)] = [],
+  quiet: [NodeId] = [],
+) -> List<(Int, Int, Int)> {
   var plan = Plan.new(known)
   for (block, source, target) in running {
     _ = plan.carry_over(Transfer { block, chunks: known.blocks[block].chunks, source, target })
   }
 
-  plan.fill()
+  plan.fill(List.filled_by(known.hosts.size, node => quiet.has(node)))
   plan.transfers.map(each => (Int(each.block), Int(each.source), Int(each.target)))
 }
 
@@ -131,4 +135,12 @@ test "transfers under way get room first and in order, and one that no longer fi
   known.hosts[1].room = :limited(5)
   for chunks in [2, 3, 3, 2] { add_block(edit known, [0], 2, 2, chunks) }
   expect planned(known, [(2, 0, 1), (1, 0, 1), (3, 0, 1)]) == [(2, 0, 1), (3, 0, 1)]
+}
+
+test "a block that only a quiet node would do for waits, and holds up no other" {
+  var known = in_racks([0, 0, 0, 1], transfer_limit: 9)
+  add_block(edit known, [3], 2, 2)
+  add_block(edit known, [0, 1], 2, 2)
+  add_block(edit known, [0, 3], 3, 2)
+  expect planned(known, quiet: [3]) == [(2, 0, 1)]
 }

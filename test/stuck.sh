@@ -1,0 +1,70 @@
+#!/bin/sh
+set -eu
+# A block that can't be repaired should cost about as much as a safe one, whatever it's stuck on.
+# Each run here may take three times the CPU time of one in which all is well. With this many nodes,
+# it takes over ten times as long if each stuck block looks at all of them in every round.
+
+# 3,000 nodes are dealt out to the racks in turn. There are 10,000 blocks of three sizes, each with
+# one copy in r1 and one in r2. The arguments are awk's, and change the defaults below.
+#   action, rack  happens to that rack at tick 5, and the node `spared` then gets power
+#   roomy         the nodes whose names match this have room, and the others are full
+#   hub           has a third copy of every block
+scenario() {
+  awk -v racks=3 -v copies=2 -v spread=2 -v action=power_on -v rack=r0 -v spared=n1 \
+    -v missing_after=20 -v roomy=. -v hub= "$@" 'BEGIN {
+    printf "{\"ticks\": 1000, \"missing_after\": %d, \"racks\": [", missing_after
+    for (r = 0; r < racks; r++) {
+      printf "%s{\"name\": \"r%d\", \"nodes\": [\"n%d\"", (r ? "," : ""), r, r
+      for (node = r + racks; node < 3000; node += racks) printf ",\"n%d\"", node
+      printf "]}"
+    }
+
+    printf "], \"blocks\": ["
+    for (block = 0; block < 10000; block++) {
+      node = 3 * (block % 999) + 4
+      size = 4 - int(block / 3334)
+      held[node] += size
+      held[node + 1] += size
+      printf "%s{\"name\": \"b%d\", \"size\": %d, ", (block ? "," : ""), block, size
+      printf "\"copies\": %d, \"racks\": %d, ", copies, spread
+      printf "\"on\": [\"n%d\", \"n%d\"%s]}", node, node + 1, (hub ? ", \"" hub "\"" : "")
+    }
+
+    printf "], \"capacities\": {"
+    for (node = 0; node < 3000; node++) {
+      room = ("n" node ~ roomy || "r" node % racks ~ roomy) ? 100000 : 1
+      printf "%s\"n%d\": %d", (node ? "," : ""), node, held[node] + room
+    }
+
+    printf "}, \"events\": [{\"at\": 5, \"action\": \"%s\", \"rack\": \"%s\"},", action, rack
+    printf "{\"at\": 5, \"action\": \"power_on\", \"node\": \"%s\"}]}", spared
+  }' > scenario.json
+}
+
+scenario
+("$PROGRAM" scenario.json > out && times > spent)
+limit=$(awk -F '[ms ]' 'NR == 2 { print int(3 * (60 * $1 + $2 + 60 * $4 + $5)) + 2 }' spent)
+
+# Over 9,000 blocks have to be stuck to the end, or the run shows nothing.
+stays_stuck() {
+  scenario "$@"
+  code=0
+  (ulimit -t "$limit" && exec "$PROGRAM" scenario.json > out) || code=$?
+  if [ "$code" != 1 ] || ! grep -Eq '^Blocks after.* (9[0-9]{3}|10000) endangered' out; then
+    echo "exit code $code with $*, and a limit of $limit seconds"
+    failed=1
+  fi
+}
+
+failed=0
+lacks_a_rack="-v hub=n1 -v copies=3 -v spread=3"
+stays_stuck $lacks_a_rack -v action=power_off                        # the rack is missing
+stays_stuck $lacks_a_rack -v action=power_off -v missing_after=9999  # or quiet
+stays_stuck $lacks_a_rack -v action=retire                           # or retiring
+stays_stuck $lacks_a_rack -v action=power_off -v spared=n0           # or has one node, which is busy
+stays_stuck $lacks_a_rack -v 'roomy=^r[12]$'                         # or is the one that's full
+stays_stuck -v copies=3 -v roomy=none                                # every disk is full
+stays_stuck -v copies=3 -v 'roomy=^n0$'                              # but one, which is busy
+stays_stuck -v copies=4 -v 'roomy=^n0$' -v hub=n0                    # or has every block already
+stays_stuck -v racks=3000 -v copies=3 -v spread=3 -v roomy=none      # and each is a rack of its own
+exit "$failed"

@@ -1,5 +1,6 @@
 // Decides which copies are made in a round.
 import ./messages { Transfer }
+import ./openings { Opening, Openings }
 import ./picture { Picture }
 import ./placement { BlockId, NodeId, Site, distinct_racks, meets, rack_count }
 import ./room { Room }
@@ -38,6 +39,10 @@ spec fn expected_sites(known: Picture, running: [Transfer], block: BlockId) -> [
     + destinations(known, running, block)
 }
 
+spec fn is_source(known: Picture, running: [Transfer], block: BlockId, node: NodeId) -> Bool {
+  holds(known, block, node) and has_slot(known, running, node)
+}
+
 spec fn is_target(known: Picture, running: [Transfer], block: BlockId, node: NodeId) -> Bool {
   if block >= known.blocks.size or not has_slot(known, running, node) { return false }
   host = known.hosts[node]
@@ -56,8 +61,7 @@ spec fn is_target(known: Picture, running: [Transfer], block: BlockId, node: Nod
 // A repair can run if a node with a known copy has a slot for another transfer, and so does one
 // that's present and staying, where a copy would fit and give the block something that it lacks.
 pub spec fn can_run(known: Picture, running: [Transfer], repair: Transfer) -> Bool {
-  holds(known, repair.block, repair.source)
-    and has_slot(known, running, repair.source)
+  is_source(known, running, repair.block, repair.source)
     and is_target(known, running, repair.block, repair.target)
 }
 
@@ -127,13 +131,16 @@ fn Plan.is_free(self, node: NodeId) -> Bool {
   @busy[node] < @known.hosts[node].transfer_limit
 }
 
+fn Plan.is_open(self, node: NodeId) -> Bool {
+  @is_free(node) and @known.hosts[node].is_present and not @known.hosts[node].is_retiring
+}
+
 fn Plan.would_help(self, block: BlockId, expected: [Site], node: NodeId) -> Bool {
   proved require expected == expected_sites(@known, @transfers, block)
   claim result == is_target(@known, @transfers, block, node)
 
   host = @known.hosts[node]
-  if not @is_free(node) or not host.is_present or host.is_retiring { return false }
-  if not @free_room[node].fits(@known.blocks[block].chunks) { return false }
+  if not @is_open(node) or not @free_room[node].fits(@known.blocks[block].chunks) { return false }
   if @known.blocks[block].is_on(node) or expected.any(site => site.node == node) { return false }
   need = @known.blocks[block].need
   expected.size < need.copies
@@ -167,23 +174,34 @@ pub fn Plan.carry_over(edit self, transfer: Transfer) -> Bool {
   is_wanted
 }
 
-// Reads from the least busy holder. Writes to a new rack if it can, then to the node with the most
-// free room, and then to the one with the fewest blocks.
-fn Plan.best_repair(self, block: BlockId, is_quiet: [Bool]) -> Transfer? {
-  claim if result is some(repair) {
-    repair.block == block
-      and can_start(@known, is_quiet, @transfers, repair)
-      and is_whole(@known, repair)
+// The least busy holder.
+fn Plan.best_source(self, block: BlockId, is_quiet: [Bool]) -> NodeId? {
+  claim if result is some(node) {
+    is_source(@known, @transfers, block, node) and is_quiet.get(node) == false
   } else {
-    every repair: Transfer {
-      repair.block != block or not can_start(@known, is_quiet, @transfers, repair)
+    every node: NodeId {
+      not (is_source(@known, @transfers, block, node) and is_quiet.get(node) == false)
     }
   }
 
-  sources = @known.blocks[block].copies.filter(
-    held => @is_free(held.site.node) and not is_quiet[held.site.node]
-  )
-  source = (try sources.min_by(held => @busy[held.site.node])).site.node
+  sources = @known.blocks[block].copies.filter(held => {
+    @is_free(held.site.node) and not is_quiet[held.site.node]
+  })
+
+  (try sources.min_by(held => @busy[held.site.node])).site.node
+}
+
+// A node in a new rack if there's one, then the one with the most free room, and then the one with
+// the fewest blocks. This looks at every node.
+fn Plan.best_target(self, block: BlockId, is_quiet: [Bool]) -> NodeId? {
+  claim if result is some(node) {
+    is_target(@known, @transfers, block, node) and is_quiet.get(node) == false
+  } else {
+    every node: NodeId {
+      not (is_target(@known, @transfers, block, node) and is_quiet.get(node) == false)
+    }
+  }
+
   expected = @expected(block)
   var targets = List<NodeId>()
   for node in 0..@known.hosts.size {
@@ -203,7 +221,62 @@ fn Plan.best_repair(self, block: BlockId, is_quiet: [Bool]) -> Transfer? {
     (is_old_rack, @free_room[node].tightness(), host.stored, @busy[node])
   })
 
-  Transfer { block, chunks: @known.blocks[block].chunks, source, target }
+  target
+}
+
+spec fn has_target(known: Picture, openings: Openings, repair: Transfer) -> Bool {
+  repair.block < known.blocks.size and any opening in openings.nodes {
+    opening.site == destination(known, repair.target)
+      and opening.room.holds(known.blocks[repair.block].chunks)
+  }
+}
+
+// Openings may be out of date, and have nodes that have since become busy or full, but they leave
+// out none that a repair could go to.
+spec fn cover_all_targets(
+  known: Picture,
+  is_quiet: [Bool],
+  running: [Transfer],
+  openings: Openings,
+) -> Bool {
+  every repair: Transfer {
+    if can_start(known, is_quiet, running, repair) { has_target(known, openings, repair) }
+  }
+}
+
+fn Plan.openings(self, is_quiet: [Bool]) -> Openings {
+  claim cover_all_targets(@known, is_quiet, @transfers, result)
+
+  var openings = List<Opening>()
+  for node, host in @known.hosts {
+    invariant every repair: Transfer {
+      if repair.target < node and can_start(@known, is_quiet, @transfers, repair) {
+        openings.has(Opening {
+          site: destination(@known, repair.target),
+          room: @free_room[repair.target],
+        })
+      }
+    }
+
+    if is_quiet[node] or not @is_open(node) { continue }
+    openings.push(Opening { site: Site { node, rack: host.rack }, room: @free_room[node] })
+  }
+
+  Openings.new(openings)
+}
+
+// If this is false, the block lacks nothing or is stuck.
+fn Plan.has_opening(self, block: BlockId, openings: Openings) -> Bool {
+  claim every repair: Transfer {
+    if repair.block == block
+        and can_run(@known, @transfers, repair)
+        and has_target(@known, openings, repair) {
+      result
+    }
+  }
+
+  room = openings.most_room_for(@known.blocks[block].need, @expected(block)) else return false
+  room.fits(@known.blocks[block].chunks)
 }
 
 // A block's place in the queue. Among blocks with as few copies, one that's short of copies or
@@ -215,11 +288,11 @@ fn goes_before(a: Turn, b: Turn) -> Bool {
     < (b.copies, b.has_enough, b.under_way, b.racks, b.block)
 }
 
-// The turns of all the blocks that lack something.
-fn Plan.turns(self) -> List<Turn> {
+// The turns of all the blocks that have an opening.
+fn Plan.turns(self, openings: Openings) -> List<Turn> {
   claim are_accurate(@known, result)
   claim every repair: Transfer {
-    if can_run(@known, @transfers, repair) {
+    if can_run(@known, @transfers, repair) and has_target(@known, openings, repair) {
       any turn in result { turn.block == repair.block }
     }
   }
@@ -228,13 +301,14 @@ fn Plan.turns(self) -> List<Turn> {
   for id, block in @known.blocks {
     invariant are_accurate(@known, turns)
     invariant every repair: Transfer {
-      if repair.block < id and can_run(@known, @transfers, repair) {
+      if repair.block < id
+          and can_run(@known, @transfers, repair)
+          and has_target(@known, openings, repair) {
         any turn in turns { turn.block == repair.block }
       }
     }
 
-    staying = block.staying()
-    if block.need.is_met_by(staying) { continue }
+    if not @has_opening(id, openings) { continue }
     sites = block.copies.map(held => held.site)
     turns.push(Turn {
       copies: sites.size,
@@ -309,10 +383,12 @@ pub fn Plan.fill(edit self, is_quiet: [Bool]) {
 
   claim every repair: Transfer { not can_start(@known, is_quiet, @transfers, repair) }
 
-  var queue = Heap.of(@turns(), goes_before)
+  var openings = @openings(is_quiet)
+  var queue = Heap.of(@turns(openings), goes_before)
   loop {
     invariant is_heap(queue.items(), goes_before) and are_accurate(@known, queue.items())
     invariant cover_all_repairs(@known, is_quiet, @transfers, queue.items())
+    invariant cover_all_targets(@known, is_quiet, @transfers, openings)
 
     // Each repair that's been added so far was the most urgent at its turn.
     invariant every at in (old @transfers).size..@transfers.size {
@@ -322,7 +398,17 @@ pub fn Plan.fill(edit self, is_quiet: [Bool]) {
     turn = queue.pop(goes_before) else return
 
     // A block that can't start now can't later in this round, so it leaves the queue.
-    repair = @best_repair(turn.block, is_quiet) else continue
+    block = turn.block
+    source = @best_source(block, is_quiet) else continue
+    if not @has_opening(block, openings) { continue }
+    target = @best_target(block, is_quiet) else {
+      // A repair has used up that opening. With new ones, no other block searches in vain before
+      // another repair starts.
+      openings = @openings(is_quiet)
+      continue
+    }
+
+    repair = Transfer { block, chunks: @known.blocks[block].chunks, source, target }
 
     // Every block that could start is in the queue, and this one was the most urgent there.
     prove is_most_urgent(@known, is_quiet, @transfers, repair)

@@ -15,6 +15,10 @@ pub spec fn Room.is_left_of(self, whole: Room, used: Int) -> Bool {
   }
 }
 
+pub spec fn Room.is_at_least(self, other: Room) -> Bool {
+  if other is :limited(chunks) { @holds(chunks) } else { self is :unlimited }
+}
+
 pub fn Room.fits(self, chunks: Int) -> Bool {
   match self {
     :limited(free) => chunks <= free

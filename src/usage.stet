@@ -1,6 +1,7 @@
 // How full the disks really were, whatever the coordinator believed. Only finished copies count.
 import ./cluster { Cluster, Step }
 import ./node { Node }
+import ./openings { Opening, Openings }
 import ./placement { BlockId, NodeId, Site }
 
 // All in chunks. `capacity` is the latest, and `peak` is the most that was held at the start or at
@@ -47,28 +48,22 @@ pub fn Usage.record(edit self, cluster: Cluster, step: Step) {
 pub fn blocks_with_no_room(cluster: Cluster) -> List<BlockId> {
   layout = cluster.scenario.layout
   var is_readable = List.filled(layout.blocks.size, false)
-  var staying = List.filled(layout.blocks.size, List<Site>()), open = List<Site>()
+  var staying = List.filled(layout.blocks.size, List<Site>()), open = List<Opening>()
   for node, machine in cluster.machines {
     if not machine.is_reachable() { continue }
     for block in machine.node.blocks { is_readable[block] = true }
     if cluster.coordinator.peers[node].is_retiring { continue }
     site = Site { node, rack: layout.nodes[node].rack }
-    open.push(site)
+    open.push(Opening { site, room: machine.node.room })
     for block in machine.node.blocks { staying[block].push(site) }
   }
 
-  // With the most room first, a block fits somewhere only if it fits on the first that would help.
-  open.sort_by(site => cluster.machines[site.node].node.room.tightness())
+  openings = Openings.new(open)
   var stuck = List<BlockId>()
   for id, block in layout.blocks {
-    copies = staying[id]
-    if not is_readable[id] or block.need.is_met_by(copies) { continue }
-    lacks_a_copy = copies.size < block.need.copies
-    best = open.first_where(site => {
-      copies.all(held => if lacks_a_copy { held.node != site.node } else { held.rack != site.rack })
-    }) else continue
-
-    if not cluster.machines[best.node].node.room.fits(block.chunks) { stuck.push(id) }
+    if not is_readable[id] { continue }
+    room = openings.most_room_for(block.need, staying[id]) else continue
+    if not room.fits(block.chunks) { stuck.push(id) }
   }
 
   stuck

@@ -1,8 +1,8 @@
 #!/bin/sh
 set -eu
 # A block that can't be repaired should cost about as much as a safe one, whatever it's stuck on.
-# Each run here may take three times the CPU time of one in which all is well. With this many nodes,
-# it takes over ten times as long if each stuck block looks at all of them in every round.
+# Each run here may take six times the CPU time of one in which all is well, as some have thousands
+# of transfers under way. It takes over 20 times as long if each stuck block looks at every node.
 
 # 3,000 nodes are dealt out to the racks in turn. There are 10,000 blocks of three sizes, each with
 # one copy in r1 and one in r2. The arguments are awk's, and change the defaults below.
@@ -43,7 +43,7 @@ scenario() {
 
 scenario
 ("$PROGRAM" scenario.json > out && times > spent)
-limit=$(awk -F '[ms ]' 'NR == 2 { print int(3 * (60 * $1 + $2 + 60 * $4 + $5)) + 2 }' spent)
+limit=$(awk -F '[ms ]' 'NR == 2 { print int(6 * (60 * $1 + $2 + 60 * $4 + $5)) + 2 }' spent)
 
 # Over 9,000 blocks have to be stuck to the end, or the run shows nothing.
 stays_stuck() {

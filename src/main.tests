@@ -1312,3 +1312,54 @@ test "a block waits for a quiet holder, whose transfer under way goes on" with s
 
   expect_log(input, stdout)
 }
+
+test "a block that lacks a dark rack is repaired as soon as one of its nodes returns"
+    with scenarios {
+  input = """
+    \{
+      "racks": [
+        \{"name": "a", "nodes": ["a1", "a2"]},
+        \{"name": "b", "nodes": ["b1"]},
+        \{"name": "c", "nodes": ["c1", "c2"]}
+      ],
+      "blocks": [\{"name": "x", "size": 1, "copies": 3, "on": ["a1", "b1", "c1"], "racks": 3}],
+      "events": [
+        \{"at": 10, "action": "power_off", "node": "c1"},
+        \{"at": 10, "action": "power_off", "node": "c2"},
+        \{"at": 200, "action": "power_on", "node": "c2"}
+      ],
+      "ticks": 240,
+      "network": \{"min_delay": 1, "max_delay": 1}
+    }
+    """
+
+  stdout = """
+       10  c1 loses power
+       10  c2 loses power
+       29  coordinator: c1 is missing
+       30  coordinator: c2 is missing
+       30  coordinator: copy x from a1 to a2 (2 known copies)
+       33  a2 finishes a copy of x
+       40  coordinator: done copying x from a1 to a2
+      200  c2 gets power
+      205  coordinator: c2 is back
+      205  coordinator: copy x from a1 to c2 (3 known copies)
+      208  c2 finishes a copy of x
+      210  coordinator: done copying x from a1 to c2
+      215  coordinator: trim x from a1
+      216  a1 deletes its copy of x
+
+    Timeline, with 4 ticks to a column
+    tick  0         40        80        120       160       200
+    x     ..22222223333333333333333333333333333333333333333333........
+    . safe   1-9 or + endangered, with that many copies   0 unreachable   X lost
+
+    block  from  safe at  ticks  fewest copies  fewest racks  worst
+    x        10      208    198         2 of 3        2 of 3  endangered
+
+    Blocks after 240 ticks: 1 safe, 0 endangered, 0 unreachable, 0 lost.
+
+    """
+
+  expect_log(input, stdout)
+}

@@ -1,0 +1,46 @@
+#!/bin/sh
+set -eu
+# Trims blocks that start on every node. A run takes about a second, or minutes if each copy is
+# weighed against all of the others. The limit is on each run's CPU time.
+ulimit -t 15
+
+# The nodes are dealt out to the racks in turn. The arguments are awk's, and change the defaults.
+scenario() {
+  awk -v nodes=1000 -v racks=10 -v blocks=1 -v copies=3 -v spread=2 -v ticks=1000 "$@" 'BEGIN {
+    printf "{\"ticks\": %d, \"network\": {\"min_delay\": 1, \"max_delay\": 1}, \"racks\": [", ticks
+    for (rack = 0; rack < racks; rack++) {
+      printf "%s{\"name\": \"r%d\", \"nodes\": [\"n%d\"", (rack ? "," : ""), rack, rack
+      for (node = rack + racks; node < nodes; node += racks) printf ",\"n%d\"", node
+      printf "]}"
+    }
+
+    printf "], \"blocks\": ["
+    for (block = 0; block < blocks; block++) {
+      printf "%s{\"name\": \"b%d\", ", (block ? "," : ""), block
+      printf "\"copies\": %d, \"racks\": %d, \"on\": [\"n0\"", copies, spread
+      for (node = 1; node < nodes; node++) printf ",\"n%d\"", node
+      printf "]}"
+    }
+
+    printf "]}"
+  }' > scenario.json
+}
+
+# The first two arguments are the exit code and the number of trims.
+expect_trims() {
+  expected="exit code $1 and $2 trims"
+  shift 2
+  scenario "$@"
+  code=0
+  "$PROGRAM" scenario.json --log > out || code=$?
+  got="exit code $code and $(grep -c 'coordinator: trim' out || true) trims"
+  test "$got" = "$expected" || { echo "expected $expected, but got $got with $*"; failed=1; }
+}
+
+# The checksums pin which copies go, and when.
+failed=0
+expect_trims 0 99
+test "$(cksum < out | cut -d ' ' -f 1)" = 3760279173
+expect_trims 0 495 -v blocks=5
+test "$(cksum < out | cut -d ' ' -f 1)" = 4078555307
+exit "$failed"

@@ -1,4 +1,6 @@
+import random
 import ./pictures { add_block, in_racks }
+import ./placement { RackId }
 
 const none_quiet = [false; 4]
 const no_limits = [Room.unlimited; 4]
@@ -83,4 +85,44 @@ test "a quiet node's copy doesn't go toward the racks that a trim must leave" {
   expect trimmer.decide(known, no_limits, 2, [false, false, false, true]).is_empty()
   expect trimmer.decide(known, no_limits, 3, [false, true, false, false])
     == [Deletion { block: 0, node: 0 }]
+}
+
+// NOTES.md's rule, worked out for each copy in turn. Among equals, the first goes.
+fn first_to_go(known: Picture, free_room: [Room]) -> NodeId? {
+  block = known.blocks[0]
+  spare = block.copies.filter(held => {
+    left = block.copies.filter(other => other != held and not other.is_retiring)
+    left.size >= block.need.copies
+      and Set.of(left.map(other => other.site.rack)).size >= block.need.racks
+  })
+
+  chosen = try spare.max_by(held => {
+    crowd = block.copies.count(other => other.site.rack == held.site.rack)
+    node = held.site.node
+    (held.is_retiring, crowd, free_room[node].tightness(), known.hosts[node].stored)
+  })
+
+  chosen.site.node
+}
+
+test "the copy that goes is the first choice of those that can be spared" (seed: Int) {
+  var rng = random.new(seed)
+  nodes = rng.between(1, each(6, 150))
+  racks = rng.between(1, nodes)
+  var known = in_racks(List.filled_by(nodes, _ => RackId(rng.below(racks))))
+  retiring = rng.below(3)
+  for edit host in known.hosts {
+    host.is_retiring = rng.below(nodes) < retiring
+    host.stored = rng.below(3)
+  }
+
+  copies = rng.between(1, nodes)
+  add_block(edit known, List.filled_by(nodes, node => NodeId(node)), copies, rng.between(1, copies))
+  free_room = List.filled_by(nodes, _ => if rng.below(4) == 0 {
+    Room.unlimited
+  } else {
+    :limited(rng.below(3))
+  })
+
+  expect surplus_copy(known, free_room, known.blocks[0]) == first_to_go(known, free_room)
 }

@@ -4,9 +4,11 @@ set -eu
 # weighed against all of the others. The limit is on each run's CPU time.
 ulimit -t 15
 
-# The nodes are dealt out to the racks in turn. The arguments are awk's, and change the defaults.
+# The nodes are dealt out to the racks in turn, and `action` happens to the first rack at the start.
+# The arguments are awk's, and change the defaults below.
 scenario() {
-  awk -v nodes=1000 -v racks=10 -v blocks=1 -v copies=3 -v spread=2 -v ticks=1000 "$@" 'BEGIN {
+  awk -v nodes=1000 -v racks=10 -v blocks=1 -v copies=3 -v spread=2 -v ticks=1000 \
+    -v action= "$@" 'BEGIN {
     printf "{\"ticks\": %d, \"network\": {\"min_delay\": 1, \"max_delay\": 1}, \"racks\": [", ticks
     for (rack = 0; rack < racks; rack++) {
       printf "%s{\"name\": \"r%d\", \"nodes\": [\"n%d\"", (rack ? "," : ""), rack, rack
@@ -22,6 +24,8 @@ scenario() {
       printf "]}"
     }
 
+    printf "], \"events\": ["
+    if (action) printf "{\"at\": 0, \"action\": \"%s\", \"rack\": \"r0\"}", action
     printf "]}"
   }' > scenario.json
 }
@@ -43,4 +47,14 @@ expect_trims 0 99
 test "$(cksum < out | cut -d ' ' -f 1)" = 3760279173
 expect_trims 0 495 -v blocks=5
 test "$(cksum < out | cut -d ' ' -f 1)" = 4078555307
+
+# At this size, even work that grows with the square of a block's copies takes too long.
+huge="-v nodes=60000 -v ticks=200"
+expect_trims 0 19 $huge
+expect_trims 0 19 $huge -v racks=1 -v spread=1
+expect_trims 0 19 $huge -v racks=60000
+expect_trims 0 19 $huge -v racks=30000 -v copies=30000 -v spread=30000
+expect_trims 0 19 $huge -v action=retire
+expect_trims 1 0 $huge -v action=power_off -v copies=10 -v spread=10  # extras, but too few racks
+expect_trims 1 0 $huge -v action=power_off -v copies=60000            # too few nodes
 exit "$failed"

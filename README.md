@@ -211,5 +211,5 @@ Run time grows with blocks times rounds. 100 nodes with 20,000 blocks take about
 ticks, and with 100,000 blocks about 25 seconds for 3,000. It also grows with blocks times nodes, so
 4,000 nodes with 80,000 blocks take about 8 seconds for 200 ticks. A block that can't be repaired costs
 about as much as a safe one: 999 nodes with 50,000 blocks take about 20 seconds for 3,000 ticks, even if
-every block needs a rack that's dark. A block with hundreds of copies is slow to trim, about 4 seconds for
-800 over 200 ticks. Each report on its way holds a whole inventory, so memory grows with copies times delay.
+every block needs a rack that's dark. Five blocks that are being trimmed from 1,000 nodes take under a
+second for 1,000 ticks. Each report on its way holds a whole inventory, so memory grows with copies times delay.

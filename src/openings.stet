@@ -1,7 +1,7 @@
 // The nodes that could take a copy, arranged so that finding out whether a block fits anywhere
 // takes a step for each of its copies, and not for each node. A stuck block asks that in every
 // round.
-import ./placement { Need, RackId, Site, distinct_racks, rack_count }
+import ./placement { Need, RackId, Site, distinct_racks, few_sites, rack_count }
 import ./room { Room }
 
 pub data Opening { site: Site, room: Room }
@@ -66,10 +66,20 @@ pub fn Openings.most_room_for(self, need: Need, sites: [Site]) -> Room? {
   }
 
   if sites.size < need.copies {
-    @nodes.first_where(opening => sites.all(site => site.node != opening.site.node))?.room
+    first_apart_from(@nodes, sites, site => site.node)
   } else if rack_count(sites) < need.racks {
-    @racks.first_where(opening => sites.all(site => site.rack != opening.site.rack))?.room
+    first_apart_from(@racks, sites, site => site.rack)
   } else {
     none
   }
+}
+
+// The room of the first opening whose place, a node or a rack, isn't that of any of the sites.
+inline fn first_apart_from(openings: [Opening], sites: [Site], place: fn(Site) -> Size) -> Room? {
+  if sites.size > few_sites {
+    taken = Set.of(sites.map(place))
+    return openings.first_where(opening => not taken.has(place(opening.site)))?.room
+  }
+
+  openings.first_where(opening => sites.all(site => place(site) != place(opening.site)))?.room
 }

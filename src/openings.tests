@@ -22,3 +22,18 @@ test "the most room is that of the best node that would help" (
   expect Openings.new(all).most_room_for(need, sites)
     == helpful.map(opening => opening.room).min_by(room => room.tightness())
 }
+
+test "a wide block is offered the one node or rack that it isn't on" {
+  nodes = each(few_sites, 3 * few_sites)
+  all = List.filled_by(nodes, node => Opening {
+    site: Site { node, rack: node / 2 },
+    room: :limited(nodes - node),
+  })
+
+  (openings, sites) = (Openings.new(all), all.map(opening => opening.site))
+  every_node = Need { copies: nodes, racks: 1 }
+  every_rack = Need { copies: nodes / 2, racks: nodes / 2 }
+  expect openings.most_room_for(every_node, sites[..nodes - 1]) == :limited(1)
+  expect openings.most_room_for(every_rack, sites[..nodes - 2]) == :limited(2)
+  expect openings.most_room_for(every_rack, sites[..nodes - 1]) is none
+}

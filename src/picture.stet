@@ -20,6 +20,10 @@ pub data KnownCopy {
   as_of: Round,  // The report that listed it was written after this round's orders arrived.
 }
 
+pub spec fn are_on_different_nodes(copies: [KnownCopy]) -> Bool {
+  copies.all_distinct(held => held.site.node)
+}
+
 pub data Block { need: Need, chunks: Positive, copies: List<KnownCopy> }
 
 pub data Picture { hosts: List<Host>, blocks: List<Block> }

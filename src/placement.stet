@@ -21,9 +21,22 @@ pub spec fn distinct_racks(sites: [Site]) -> Int {
   distinct_racks(earlier) + if earlier.any(site => site.rack == last.rack) { 0 } else { 1 }
 }
 
+fn racks_of(sites: [Site]) -> Set<RackId> {
+  claim result.size == distinct_racks(sites)
+  claim every rack: RackId { result.has(rack) == sites.any(site => site.rack == rack) }
+
+  var racks = Set<RackId>()
+  for site in sites { racks.add(site.rack) }
+  racks
+}
+
+// Up to this many sites, it's quicker to compare each pair than to build a Set.
+pub const few_sites = 32
+
 pub fn rack_count(sites: [Site]) -> Size {
   claim result == distinct_racks(sites)
 
+  if sites.size > few_sites { return racks_of(sites).size }
   var count = 0
   for at, site in sites {
     if not sites[..at].any(earlier => earlier.rack == site.rack) { count += 1 }
@@ -48,4 +61,27 @@ pub proof fn survives_a_rack(sites: [Site], dark: RackId) {
   claim sites.any(site => site.rack != dark)
 
   if distinct_racks(sites[..sites.size - 1]) >= 2 { survives_a_rack(sites[..sites.size - 1], dark) }
+}
+
+pub proof fn racks_within(sites: [Site], others: [Site]) {
+  require every site in sites { others.any(other => other.rack == site.rack) }
+  claim distinct_racks(sites) <= distinct_racks(others)
+
+  pigeonhole(rack_list(sites), rack => rack, rack_list(others))
+}
+
+spec fn rack_list(sites: [Site]) -> [RackId] {
+  claim result.size == distinct_racks(sites) and result.all_distinct(rack => rack)
+  claim every rack: RackId { result.has(rack) == sites.any(site => site.rack == rack) }
+
+  last = sites.last() else return []
+  earlier = rack_list(sites[..sites.size - 1])
+  if earlier.has(last.rack) { earlier } else { earlier + [last.rack] }
+}
+
+pub proof fn racks_apart(sites: [Site]) {
+  require sites.all_distinct(site => site.rack)
+  claim distinct_racks(sites) == sites.size
+
+  if sites.size > 0 { racks_apart(sites[..sites.size - 1]) }
 }

@@ -16,3 +16,8 @@ test "a need is met only with enough copies and enough racks" {
 test "each rack is counted once, in any order" (racks: List<SmallRack>) {
   expect rack_count(in_racks(racks.map(rack => RackId(rack)))) == Set.of(racks).size
 }
+
+test "racks are counted alike among few sites and many" {
+  sites = each(1..=2 * few_sites)
+  expect rack_count(in_racks(List.filled_by(sites, at => RackId(at % 40)))) == min(sites, 40)
+}

@@ -2,7 +2,7 @@
 // every round, so there's no index that could disagree with the reports.
 import ./layout { Layout, room_left, total_size }
 import ./peer { Peer }
-import ./picture { Block, Host, KnownCopy, Picture }
+import ./picture { Block, Host, KnownCopy, Picture, are_on_different_nodes }
 import ./placement { BlockId, Site }
 
 // One copy for each of the first `count` nodes that's present, has reported the block, and isn't
@@ -26,6 +26,7 @@ pub spec fn reported_copies(
   // No node is counted twice.
   claim every held in result { held.site.node < count }
   claim every at in 1..result.size { result[at - 1].site.node < result[at].site.node }
+  claim are_on_different_nodes(result)
 
   if count <= 0 or count > peers.size or count > layout.nodes.size or count > 1 << 48 { return [] }
   node = count - 1

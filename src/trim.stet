@@ -4,8 +4,10 @@
 // is deleted once the ones that will remain have been reported again. A node's word lapses when
 // it goes quiet, which may be long before it's missing.
 import ./messages { Round }
-import ./picture { Block, KnownCopy, Picture }
-import ./placement { BlockId, Need, NodeId, Site, meets }
+import ./picture { Block, KnownCopy, Picture, are_on_different_nodes }
+import ./placement {
+  BlockId, Need, NodeId, RackId, Site, distinct_racks, meets, racks_apart, racks_within,
+}
 import ./room { Room }
 
 pub data Deletion { block: BlockId, node: NodeId }
@@ -57,10 +59,23 @@ pub spec fn has_surplus(block: Block) -> Bool {
   }
 }
 
+spec fn crowd(copies: [KnownCopy], rack: RackId) -> Int {
+  copies.count(held => held.site.rack == rack)
+}
+
+fn copies_by_rack(copies: [KnownCopy]) -> Map<RackId, Int> {
+  claim every rack: RackId { (result.get(rack) else 0) == crowd(copies, rack) }
+
+  var crowds = Map<RackId, Int>()
+  for held in copies { crowds.increment(held.site.rack) }
+  crowds
+}
+
 // Picks a copy that the block could do without, if all of its known copies turn out to be there. It
 // prefers a retiring node, then the block's most crowded rack, then the node with the least free
 // room, and then the one with the most blocks.
 fn surplus_copy(known: Picture, free_room: [Room], block: Block) -> NodeId? {
+  proved require are_on_different_nodes(block.copies)
   claim if result is some(node) {
     block.is_on(node) and meets(staying_elsewhere(block.copies, node), block.need)
   }
@@ -68,14 +83,71 @@ fn surplus_copy(known: Picture, free_room: [Room], block: Block) -> NodeId? {
   claim (result is not none) == has_surplus(block)
 
   if block.copies.size <= block.need.copies { return none }
-  spare = block.copies.filter(held => can_spare(block.copies, held.site.node, block.need))
-  chosen = try spare.max_by(held => {
-    crowd = block.copies.count(other => other.site.rack == held.site.rack)
+  crowds = copies_by_rack(block.copies)
+  chosen = try block.copies.max_by(held => {
     node = held.site.node
-    (held.is_retiring, crowd, free_room[node].tightness(), known.hosts[node].stored)
+    (
+      held.is_retiring,
+      crowds[held.site.rack],
+      free_room[node].tightness(),
+      known.hosts[node].stored,
+    )
   })
 
-  chosen.site.node
+  // If the block can't spare this copy, it can't spare any.
+  prove every other in block.copies {
+    if meets(staying_elsewhere(block.copies, other.site.node), block.need) {
+      meets(staying_elsewhere(block.copies, chosen.site.node), block.need)
+    }
+  } by {
+    first_choice_leaves_most(block.copies, chosen, other)
+  }
+
+  if can_spare(block.copies, chosen.site.node, block.need) { chosen.site.node } else { none }
+}
+
+// Losing a retiring node's copy, or else one from the most crowded rack, leaves as many copies and
+// racks as losing any other.
+proof fn first_choice_leaves_most(copies: [KnownCopy], chosen: KnownCopy, other: KnownCopy) {
+  require are_on_different_nodes(copies) and copies.has(chosen) and copies.has(other)
+  require chosen.is_retiring or every held in copies {
+    not held.is_retiring and crowd(copies, held.site.rack) <= crowd(copies, chosen.site.rack)
+  }
+
+  spec left = staying_elsewhere(copies, chosen.site.node)
+  spec else_left = staying_elsewhere(copies, other.site.node)
+  claim else_left.size <= left.size and distinct_racks(else_left) <= distinct_racks(left)
+
+  one_copy_goes(copies, chosen)
+  one_copy_goes(copies, other)
+  prove else_left.size <= left.size
+  prove every held in copies { held == chosen or held.is_retiring or left.has(held.site) }
+  prove every site in else_left {
+    any held in copies { held.site == site and not held.is_retiring }
+  }
+
+  if chosen.is_retiring {
+    racks_within(else_left, left)
+  } else if crowd(copies, chosen.site.rack) > 1 {
+    spec mates = copies.filter(held => held.site.rack == chosen.site.rack)
+    prove are_on_different_nodes(mates)
+    prove mates[0].site.node != mates[1].site.node
+    prove left.has(mates[0].site) or left.has(mates[1].site)
+    prove left.any(site => site.rack == chosen.site.rack)
+    racks_within(else_left, left)
+  } else {
+    prove copies.all_distinct(held => held.site.rack)
+    racks_apart(left)
+  }
+}
+
+proof fn one_copy_goes(copies: [KnownCopy], gone: KnownCopy) {
+  require are_on_different_nodes(copies) and copies.has(gone)
+  claim staying_elsewhere(copies, gone.site.node).size
+    == copies.count(held => not held.is_retiring) - if gone.is_retiring { 0 } else { 1 }
+
+  earlier = copies[..copies.size - 1]
+  if earlier.has(gone) { one_copy_goes(earlier, gone) }
 }
 
 pub type Trimmer { pub readonly noticed_in: Map<BlockId, Round> = Map() }
@@ -103,6 +175,7 @@ pub fn Trimmer.decide(
   round: Round,
   is_quiet: [Bool],
 ) -> List<Deletion> {
+  proved require every block in known.blocks { are_on_different_nodes(block.copies) }
   claim every deletion in result { is_safe(known, old @noticed_in, deletion, is_quiet) }
   claim every a in result {
     every b in result { a.block != b.block or a.node == b.node }

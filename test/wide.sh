@@ -53,7 +53,7 @@ huge="-v nodes=60000 -v ticks=200"
 expect_trims 0 19 $huge
 expect_trims 0 19 $huge -v racks=1 -v spread=1
 expect_trims 0 19 $huge -v racks=60000
-expect_trims 0 19 $huge -v racks=30000 -v copies=30000 -v spread=30000
+expect_trims 0 13 $huge -v racks=30000 -v copies=30000 -v spread=30000
 expect_trims 0 19 $huge -v action=retire
 expect_trims 1 0 $huge -v action=power_off -v copies=10 -v spread=10  # extras, but too few racks
 expect_trims 1 0 $huge -v action=power_off -v copies=60000            # too few nodes

@@ -1363,3 +1363,124 @@ test "a block that lacks a dark rack is repaired as soon as one of its nodes ret
 
   expect_log(input, stdout)
 }
+
+test "a node drops a canceled copy to shrink, and later starts that copy afresh" with scenarios {
+  input = """
+    \{
+      "racks": [
+        \{"name": "a", "nodes": ["a1"]},
+        \{"name": "b", "nodes": ["b1"]},
+        \{"name": "c", "nodes": ["c1"]}
+      ],
+      "blocks": [\{"name": "x", "size": 40, "copies": 2, "on": ["a1", "b1"]}],
+      "events": [
+        \{"at": 3, "action": "power_off", "node": "b1"},
+        \{"at": 30, "action": "power_on", "node": "b1"},
+        \{"at": 190, "action": "resize", "node": "c1", "capacity": 10},
+        \{"at": 195, "action": "resize", "node": "c1", "capacity": 50},
+        \{"at": 200, "action": "power_off", "node": "b1"}
+      ],
+      "ticks": 300,
+      "network": \{"min_delay": 1, "max_delay": 1},
+      "capacity": 50
+    }
+    """
+
+  stdout = """
+        3  b1 loses power
+       22  coordinator: b1 is missing
+       25  coordinator: copy x from a1 to c1 (1 known copy)
+       30  b1 gets power
+       32  coordinator: b1 is back
+       35  coordinator: stop copying x from a1 to c1
+      190  c1 is resized to 10
+      195  c1 is resized to 50
+      200  b1 loses power
+      217  coordinator: b1 is missing
+      220  coordinator: copy x from a1 to c1 (1 known copy)
+      262  c1 finishes a copy of x
+      265  coordinator: done copying x from a1 to c1
+
+    Timeline, with 5 ticks to a column
+    tick  0         50        100       150       200       250
+    x     111111..................................1111111111111.......
+    . safe   1-9 or + endangered, with that many copies   0 unreachable   X lost
+
+    block  from  safe at  ticks  fewest copies  fewest racks  worst
+    x         3       30     27         1 of 2        1 of 2  endangered
+    x       200      262     62         1 of 2        1 of 2  endangered
+
+    Blocks after 300 ticks: 1 safe, 0 endangered, 0 unreachable, 0 lost.
+
+    node  capacity  at start  peak  at end
+    a1          50        40    40      40
+    b1          50        40    40      40
+    c1          50         0    40      40
+
+    """
+
+  expect_log(input, stdout)
+}
+
+test "a resize that's refused, or that fits anyway, drops nothing" with scenarios {
+  input = """
+    \{
+      "racks": [
+        \{"name": "a", "nodes": ["a1"]},
+        \{"name": "b", "nodes": ["b1"]},
+        \{"name": "c", "nodes": ["c1"]}
+      ],
+      "blocks": [
+        \{"name": "x", "size": 40, "copies": 2, "on": ["a1", "b1"]},
+        \{"name": "p", "size": 5, "copies": 1, "on": ["c1"]}
+      ],
+      "events": [
+        \{"at": 3, "action": "power_off", "node": "b1"},
+        \{"at": 30, "action": "power_on", "node": "b1"},
+        \{"at": 33, "action": "resize", "node": "c1", "capacity": 10},
+        \{"at": 40, "action": "resize", "node": "c1", "capacity": 45},
+        \{"at": 45, "action": "resize", "node": "c1", "capacity": 4},
+        \{"at": 50, "action": "power_off", "node": "b1"}
+      ],
+      "ticks": 120,
+      "network": \{"min_delay": 1, "max_delay": 1},
+      "capacity": 50
+    }
+    """
+
+  stdout = """
+        3  b1 loses power
+       22  coordinator: b1 is missing
+       25  coordinator: copy x from a1 to c1 (1 known copy)
+       30  b1 gets power
+       32  coordinator: b1 is back
+       33  c1 can't be resized to 10
+       35  coordinator: stop copying x from a1 to c1
+       40  c1 is resized to 45
+       45  c1 can't be resized to 4
+       50  b1 loses power
+       67  coordinator: b1 is missing
+       70  coordinator: copy x from a1 to c1 (1 known copy)
+      103  c1 finishes a copy of x
+      110  coordinator: done copying x from a1 to c1
+
+    Timeline, with 2 ticks to a column
+    tick  0         20        40        60        80        100
+    x     .11111111111111..........111111111111111111111111111........
+    . safe   1-9 or + endangered, with that many copies   0 unreachable   X lost
+
+    block  from  safe at  ticks  fewest copies  fewest racks  worst
+    x         3       30     27         1 of 2        1 of 2  endangered
+    x        50      103     53         1 of 2        1 of 2  endangered
+
+    Blocks after 120 ticks: 2 safe, 0 endangered, 0 unreachable, 0 lost.
+
+    node  capacity  at start  peak  at end
+    a1          50        40    40      40
+    b1          50        40    40      40
+    c1          45         5    45      45
+
+    """
+
+  expect_log(input, stdout)
+}

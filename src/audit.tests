@@ -6,7 +6,7 @@ import ./layout { Tick }
 import ./messages { Transfer }
 import ./placement { BlockId, NodeId }
 import ./room { Room }
-import ./room_audit { check_resizes, check_room, fit_in, fit_on }
+import ./room_audit { check_room, fit_in, fit_on }
 import ./trim_audit { TrimAudit }
 
 pub type Audit {
@@ -24,7 +24,6 @@ pub fn Audit.step(edit self, edit cluster: Cluster) {
   before = cluster
   step = cluster.step()
   check_failures(before, cluster, step)
-  check_resizes(before, cluster, step)
   check_room(before, cluster, step)
   @check_known_capacities(cluster)
   @check_standing(before, cluster, step)

@@ -229,14 +229,19 @@ test "every rule holds through a storm of resizes, and what has room is repaired
   _ = weather(resizing_storm(seed))
 }
 
-test "storms have resizes that work, and ones that only an unfinished copy stops" {
-  var worked = 0, stopped = 0
+test "storms have resizes that work, that an unfinished copy stops, and that drop a canceled one" {
+  var worked = 0, stopped = 0, dropping = 0
   for seed in 0..40 {
     var cluster = Cluster.new(resizing_storm(seed))
     while not cluster.is_over() {
       before = cluster.machines
       for event in cluster.step().events {
-        if event is :incident(:resize(_), _) { worked += 1 }
+        if event is :incident(:resize(chunks), resized) {
+          worked += 1
+          was = before[resized].node
+          if size_of(cluster, was.blocks.keys() + was.downloads.keys()) > chunks { dropping += 1 }
+        }
+
         :not_resized(capacity, id) = event else continue
         finished = size_of(cluster, before[id].node.blocks.keys())
         if before[id].is_reachable() and finished <= capacity { stopped += 1 }
@@ -244,7 +249,7 @@ test "storms have resizes that work, and ones that only an unfinished copy stops
     }
   }
 
-  expect worked > 100 and stopped > 10
+  expect worked > 100 and stopped > 10 and dropping > 10
 }
 
 type Patience = Int where 20 <= it <= 120

@@ -63,6 +63,9 @@ fn check_idle(was: Machine, machine: Machine, actions: [Action]) {
   expect node.transfers == if actions.has(:power_off) { Set() } else { was.node.transfers }
   if actions.has(:power_off) or actions.has(:wipe) {
     expect node.downloads.is_empty()
+  } else if actions.any(action => action is :resize(_)) {
+    // It may have been resized just before it was cut off. `check_room` says which copies remain.
+    expect node.downloads.all((block, download) => was.node.downloads.get(block) == download)
   } else {
     expect node.downloads == was.node.downloads
   }

@@ -48,6 +48,13 @@ pub spec fn Node.has_chunk(self, block: BlockId, index: Size) -> Bool {
   @downloads.get(block) is some(download) and download.received.has(index)
 }
 
+// Any other unfinished copy is canceled.
+pub spec fn Node.is_told_to_fetch(self, block: BlockId) -> Bool {
+  any transfer in @transfers.keys() {
+    transfer.block == block and transfer.target == @id and not @blocks.has(block)
+  }
+}
+
 pub fn Node.new(
   id: NodeId,
   capacity: Room,
@@ -117,13 +124,8 @@ fn Node.is_waiting(self, transfer: Transfer) -> Bool {
   @is_fetching(transfer) and not @downloads.has(transfer.block)
 }
 
-// The blocks that it's ordered to fetch. Any other unfinished copy is canceled.
 fn Node.wanted(self) -> Set<BlockId> {
-  claim every block: BlockId {
-    result.has(block) == any transfer in @transfers.keys() {
-      transfer.block == block and transfer.target == @id and not @blocks.has(block)
-    }
-  }
+  claim every block: BlockId { result.has(block) == @is_told_to_fetch(block) }
 
   Set.of(
     @transfers.keys().filter(transfer => @is_fetching(transfer)).map(transfer => transfer.block)

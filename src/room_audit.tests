@@ -2,6 +2,7 @@
 // track of room.
 import ./cluster { Cluster, Event, Step }
 import ./failure_audit { is_up }
+import ./node { Node }
 import ./placement { BlockId, NodeId }
 import ./room { Room }
 
@@ -18,41 +19,55 @@ pub fn fit_on(cluster: Cluster, node: NodeId, blocks: [BlockId]) -> Bool {
   fit_in(cluster, cluster.machines[node].node.capacity, blocks)
 }
 
-// Replays the tick's incidents, to find each node's capacity and what's logged for each resize.
-pub fn check_resizes(before: Cluster, after: Cluster, step: Step) {
-  due = before.scenario.incidents.filter(incident => incident.at == step.at)
-  for id, was in before.machines {
-    if step.at == 0 {
-      expect was.node.capacity == before.scenario.layout.nodes[id].capacity
-    }
+// Replays the tick's incidents on one node, to find its capacity and what's logged for each resize.
+// Returns the unfinished copies that they leave.
+fn check_resizes(before: Cluster, after: Cluster, step: Step, id: NodeId) -> List<BlockId> {
+  was = before.machines[id]
+  if step.at == 0 {
+    expect was.node.capacity == before.scenario.layout.nodes[id].capacity
+  }
 
-    var capacity = was.node.capacity, is_powered = was.is_powered, is_connected = was.is_connected
-    var held = was.node.blocks.keys() + was.node.downloads.keys(), expected = List<Event>()
-    for incident in due.filter(each => each.node == id) {
-      match incident.action {
-        :power_off => {
-          is_powered = false
-          held.retain(block => was.node.blocks.has(block))
-        }
-        :power_on => is_powered = true
-        :disconnect => is_connected = false
-        :reconnect => is_connected = true
-        :wipe => held.clear()
-        :retire => {}
-        :resize(chunks) if is_powered and is_connected and size_of(before, held) <= chunks => {
+  var capacity = was.node.capacity, is_powered = was.is_powered, is_connected = was.is_connected
+  var finished = was.node.blocks.keys(), unfinished = was.node.downloads.keys()
+  var expected = List<Event>()
+  for incident in before.scenario.incidents.filter(each => each.at == step.at and each.node == id) {
+    match incident.action {
+      :power_off => {
+        is_powered = false
+        unfinished.clear()
+      }
+      :power_on => is_powered = true
+      :disconnect => is_connected = false
+      :reconnect => is_connected = true
+      :wipe => {
+        finished.clear()
+        unfinished.clear()
+      }
+      :retire => {}
+      :resize(chunks) => {
+        running = unfinished.filter(block => ordered_to(was.node).has(block))
+        if is_powered and is_connected and size_of(before, finished + running) <= chunks {
+          if size_of(before, finished + unfinished) > chunks { unfinished = running }
           capacity = :limited(chunks)
           expected.push(:incident(:resize(chunks), id))
+        } else {
+          expected.push(:not_resized(chunks, id))
         }
-        :resize(chunks) => expected.push(:not_resized(chunks, id))
       }
     }
-
-    expect after.machines[id].node.capacity == capacity
-    expect expected == step.events.filter(event => match event {
-      :incident(:resize(_), node) | :not_resized(_, node) => node == id
-      else => false
-    })
   }
+
+  expect after.machines[id].node.capacity == capacity
+  expect expected == step.events.filter(event => match event {
+    :incident(:resize(_), node) | :not_resized(_, node) => node == id
+    else => false
+  })
+
+  unfinished
+}
+
+fn ordered_to(node: Node) -> List<BlockId> {
+  node.transfers.keys().filter(each => each.target == node.id).map(each => each.block)
 }
 
 // Replays each node's choice of which copies to begin and to drop.
@@ -60,13 +75,10 @@ pub fn check_room(before: Cluster, after: Cluster, step: Step) {
   for id, machine in after.machines {
     finished = machine.node.blocks.keys()
     expect fit_on(after, id, finished + machine.node.downloads.keys())
-    if not is_up(machine) { continue }
 
-    is_reset = step.events.has(:incident(:power_off, id)) or step.events.has(:incident(:wipe, id))
-    var unfinished = before.machines[id].node.downloads.keys()
-    unfinished.retain(block => not is_reset and not step.events.has(:stored(block, id)))
-    ordered =
-      machine.node.transfers.keys().filter(each => each.target == id).map(each => each.block)
+    var unfinished = check_resizes(before, after, step, id)
+    unfinished.retain(block => not step.events.has(:stored(block, id)))
+    ordered = if is_up(machine) { ordered_to(machine.node) } else { [] }
     for block in ordered {
       if finished.has(block) or unfinished.has(block) { continue }
       running = unfinished.filter(other => ordered.has(other))

@@ -2,7 +2,7 @@ import ./audit { nodes_where }
 import ./failure_audit { is_up }
 import ./layout { Tick }
 import ./room { Room }
-import ./room_audit { check_resizes, fit_on, size_of }
+import ./room_audit { check_room, fit_on, size_of }
 import ./samples { one_block }
 import ./scenario { Action }
 import ./storms { cramped_storm, resizing_storm }
@@ -91,7 +91,7 @@ test "the results match a recount of the disks after every tick of a storm" (see
   while not cluster.is_over() {
     before = cluster
     step = cluster.step()
-    check_resizes(before, cluster, step)
+    check_room(before, cluster, step)
     usage.record(cluster, step)
     expect usage.disks.keys() == limited
     for at, node in limited {

@@ -2,10 +2,7 @@
 
 ## Open questions about the spec
 
-- What should a resize do when the node holds more than the new capacity? The ticket lets a capacity
-  shrink and has the node keep its data, which together would break rule 9. So that resize can't be
-  carried out, and is logged as such. Unfinished copies are taken to be data too, even canceled ones, so
-  a resize can fail though the finished copies would fit. Should it drop the unfinished ones instead?
+None.
 
 ## Rules that must always hold
 
@@ -27,6 +24,7 @@
    order the messages are, and however it's resized.
 10. Room changes nothing in the run or the output of a scenario that has no capacities.
 11. No repair starts from or to a quiet node.
+12. A resize never drops a copy that isn't canceled.
 
 ## Other rules
 
@@ -39,9 +37,9 @@
 - A node's free room is the capacity in its newest report, less the blocks in that report, less the whole
   size of each transfer to it that the round has kept or started so far. Transfers under way are weighed
   first, in the order they started. Unlimited nodes have more than any other, and tie with each other.
-- A resize is carried out just when its node is on and connected, and its finished and unfinished copies
-  fit in the new capacity. An exact fit will do, a copy that's ordered but not begun takes no room, and
-  a retiring node can be resized. The new capacity outlasts a power cut and a wipe.
+- For a resize, an exact fit will do, and a copy that's ordered but not begun takes no room. A copy that
+  the coordinator has stopped isn't canceled until those orders reach its node. A retiring node can be
+  resized. The new capacity outlasts a power cut and a wipe.
 - A repair starts only if the block fits in its target's free room, and an exact fit will do. A block
   that fits nowhere holds up no other.
 - An unfinished copy takes up its whole size from when its node first asks for a chunk, until it's

@@ -63,7 +63,7 @@ It's a JSON object, like [the example](examples/rack-outage.json). Times are in 
 | `disconnect`, `reconnect` | The node is cut off from all others, and loses nothing. |
 | `wipe` | The node loses all of its copies. |
 | `retire` | The node's copies are replaced elsewhere, and then deleted. |
-| `resize` | The node's capacity becomes the event's `capacity`. It keeps its data and stays up. |
+| `resize` | The node's capacity becomes the event's `capacity`. It keeps its finished and running copies, and stays up. |
 
 A resize looks like this. The capacity may be more, fewer or the same number of chunks, but at least 1.
 A scenario that resizes an unlimited node is refused.
@@ -71,8 +71,10 @@ A scenario that resizes an unlimited node is refused.
     {"at": 120, "action": "resize", "rack": "east", "capacity": 4000}
 
 The log says `e1 is resized to 4000`. It says `e1 can't be resized to 4000` if the node is off or
-disconnected, or if its copies wouldn't fit. Unfinished copies count at their whole size, even canceled
-ones. Such a resize changes nothing and isn't tried again, and the rack's other nodes are still resized.
+disconnected, or if its finished and running copies wouldn't fit, each at its whole size. Such a resize
+changes nothing and isn't tried again, and the rack's other nodes are still resized. A node that would fit
+only without its canceled copies drops all of those, which isn't logged, and is resized. No other resize
+drops anything.
 
 ## When disks fill up
 
@@ -154,9 +156,10 @@ explained above, and the limits of the proofs follow the list.
   however it's resized. That they fit at the start is checked as each run begins. The coordinator starts or
   keeps a transfer only if it fits on its target, going by the report that it has on record and counting the
   round's earlier transfers to that node.
-- **Resizing.** If a node is up and all of its copies fit, even unfinished and canceled ones, a resize sets its
-  capacity at that tick and keeps them all. Otherwise it leaves the node as it was. Nothing else changes a
-  capacity, and a node puts its current one in each report that it writes.
+- **Resizing.** If a node is up and its finished and running copies fit, a resize sets its capacity at that
+  tick and keeps them. It keeps the canceled copies too if they all fit, and drops them all if not. Any other
+  resize leaves the node as it was. Nothing else changes a capacity, and a node puts its current one in each
+  report that it writes.
 - **Canceled copies.** When a node tries to begin a copy, canceled copies never keep it waiting, and no
   other kind is dropped to make room.
 - **Failures.** Each failure and retirement happens at its tick, and no node is off, disconnected or

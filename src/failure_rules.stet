@@ -1,15 +1,9 @@
 // What a failure does to a node, in the terms that the cluster's claims use.
 import ./cluster { Machine }
-import ./layout { total_size }
 import ./network { Network }
-import ./node { Node }
 import ./peer { Peer }
 import ./placement { BlockId }
 import ./scenario { Action, Incident }
-
-spec fn would_fit(node: Node, unfinished: [BlockId], chunks: Int) -> Bool {
-  total_size(node.specs.value, node.blocks.keys() + unfinished) <= chunks
-}
 
 // The table of actions in README.md.
 pub spec fn has_effect(action: Action, was: Machine, now: Machine) -> Bool {
@@ -34,13 +28,13 @@ pub spec fn has_effect(action: Action, was: Machine, now: Machine) -> Bool {
     :resize(chunks) => {
       unfinished = was.node.downloads.keys()
       running = unfinished.filter(block => was.node.is_told_to_fetch(block))
-      if was.is_powered and was.is_connected and would_fit(was.node, running, chunks) {
+      if was.is_powered and was.is_connected and was.node.would_fit(running, chunks) {
         identical(now, Machine { ..was, node: now.node })
           and now.node.capacity == :limited(chunks)
           and identical(now.node.blocks, was.node.blocks)
           and now.node.wiped_after == was.node.wiped_after
           and every block: BlockId {
-            is_kept = was.node.is_told_to_fetch(block) or would_fit(was.node, unfinished, chunks)
+            is_kept = was.node.is_told_to_fetch(block) or was.node.would_fit(unfinished, chunks)
             identical(
               now.node.downloads.get(block),
               if is_kept { was.node.downloads.get(block) } else { none },

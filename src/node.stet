@@ -55,6 +55,10 @@ pub spec fn Node.is_told_to_fetch(self, block: BlockId) -> Bool {
   }
 }
 
+pub spec fn Node.would_fit(self, unfinished: [BlockId], chunks: Int) -> Bool {
+  total_size(@specs.value, @blocks.keys() + unfinished) <= chunks
+}
+
 pub fn Node.new(
   id: NodeId,
   capacity: Room,
@@ -306,17 +310,39 @@ pub fn Node.wipe(edit self) {
   @downloads.clear()
 }
 
-// Returns false if its copies wouldn't fit. None is given up to make them, not even a canceled one.
+// Returns false if its copies wouldn't fit. The canceled ones are dropped only if that makes the
+// rest fit.
 pub fn Node.resize(edit self, chunks: Positive) -> Bool {
-  claim result == (total_size(@specs.value, @blocks.keys() + @downloads.keys()) <= chunks)
+  spec unfinished = (old @downloads).keys()
+  spec running = unfinished.filter(block => (old self).is_told_to_fetch(block))
+  claim result == (old self).would_fit(running, chunks)
   claim if result {
-    identical(self, Node { ..old self, capacity: :limited(chunks), room: @room })
+    identical(self, Node {
+      ..old self,
+      capacity: :limited(chunks),
+      room: @room,
+      downloads: @downloads,
+    })
   } else {
     identical(self, old self)
   }
 
+  claim if (old self).would_fit(unfinished, chunks) { identical(@downloads, old @downloads) }
+  claim if result and not (old self).would_fit(unfinished, chunks) { @downloads.keys() == running }
+
+  // A copy that isn't canceled is never dropped, and loses no chunk.
+  claim every block, download in old @downloads {
+    if (old self).is_told_to_fetch(block) { identical(@downloads.get(block), some(download)) }
+  }
+
   room = room_left(:limited(chunks), @specs.value, @blocks.keys())
-  if not room_left(room, @specs.value, @downloads.keys()).fits(0) { return false }
+  begun = @downloads.keys()
+  wanted = @wanted()
+  if not room_left(room, @specs.value, begun.filter(block => wanted.has(block))).fits(0) {
+    return false
+  }
+
+  if not room_left(room, @specs.value, begun).fits(0) { drop_canceled(edit @downloads, wanted) }
   @capacity = :limited(chunks)
   @room = room
   true

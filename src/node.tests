@@ -150,16 +150,27 @@ test "a waiting copy begins as soon as the disk grows" {
   expect node.resize(each(6, Int.max_value())) and node.requests() == [chunk(0)]
 }
 
-test "a disk shrinks only as far as its finished, running and canceled copies" {
+// It has 4 chunks of finished copies, 3 of canceled ones, and 2 of one that's halfway.
+fn with_every_kind_of_copy() -> Node {
   var node = new_node(1, [3], :limited(20))
-  node.fetch([0])
+  node.fetch([0, 1])
   node.fetch([7])
   expect not node.receive(chunk(1))
-  expect not node.resize(each(1..=6))
-  expect node.capacity == :limited(20) and node.downloads.keys() == [0, 7]
+  node
+}
 
-  expect node.resize(7) and node.report().capacity == :limited(7)
-  expect node.receive(chunk(0)) and node.room == :limited(1)
+test "a disk shrinks only as far as its finished and running copies, and otherwise drops nothing" {
+  var node = with_every_kind_of_copy()
+  expect not node.resize(each(1..=5))
+  expect node.capacity == :limited(20) and node.downloads.keys() == [0, 1, 7]
+}
+
+test "a disk drops all of its canceled copies to shrink, but only if it must" {
+  var node = with_every_kind_of_copy()
+  chunks = each(6..=10)
+  expect node.resize(chunks) and node.report().capacity == :limited(chunks)
+  expect node.downloads.keys() == if chunks < 9 { [7] } else { [0, 1, 7] }
+  expect node.receive(chunk(0)) and node.room == :limited(chunks - 6)
 }
 
 test "a copy that's ordered but not begun doesn't stop a disk from shrinking, and then waits" {

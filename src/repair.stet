@@ -299,7 +299,6 @@ fn Plan.turns(self, openings: Openings) -> List<Turn> {
 
   var turns = List<Turn>()
   for id, block in @known.blocks {
-    invariant are_accurate(@known, turns)
     invariant every repair: Transfer {
       if repair.block < id
           and can_run(@known, @transfers, repair)

@@ -51,7 +51,7 @@ pub fn Openings.new(openings: [Opening]) -> Openings {
 }
 
 // Whether a copy here would give a block that's at `sites` a copy or a rack that it lacks.
-pub spec fn fills_a_need(new: Site, need: Need, sites: [Site]) -> Bool {
+spec fn fills_a_need(new: Site, need: Need, sites: [Site]) -> Bool {
   (sites.size < need.copies and not sites.any(site => site.node == new.node))
     or (distinct_racks(sites) < need.racks
       and not sites.any(site => site.rack == new.rack or site.node == new.node))

@@ -215,13 +215,11 @@ fn Plan.best_target(self, block: BlockId, is_quiet: [Bool]) -> NodeId? {
     if not is_quiet[node] and @would_help(block, expected, node) { targets.push(node) }
   }
 
-  target = try targets.min_by(node => {
+  try targets.min_by(node => {
     host = @known.hosts[node]
     is_old_rack = expected.any(site => site.rack == host.rack)
     (is_old_rack, @free_room[node].tightness(), host.stored, @busy[node])
   })
-
-  target
 }
 
 spec fn has_target(known: Picture, openings: Openings, repair: Transfer) -> Bool {

@@ -71,10 +71,10 @@ A scenario that resizes an unlimited node is refused.
     {"at": 120, "action": "resize", "rack": "east", "capacity": 4000}
 
 The log says `e1 is resized to 4000`. It says `e1 can't be resized to 4000` if the node is off or
-disconnected, or if its finished and running copies wouldn't fit, each at its whole size. Such a resize
-changes nothing and isn't tried again, and the rack's other nodes are still resized. A node that would fit
-only without its canceled copies drops all of those, which isn't logged, and is resized. No other resize
-drops anything.
+disconnected, or if its finished and running copies wouldn't fit. A running copy is an unfinished one that
+isn't canceled, and counts at its whole size. Such a resize changes nothing and isn't tried again, and the
+rack's other nodes are still resized. A node that would fit only without its canceled copies drops all of
+those, which isn't logged, and is resized. No other resize drops anything.
 
 ## When disks fill up
 
@@ -209,10 +209,33 @@ repeated messages (`src/*audit.tests`):
 - the blocks with no room, and the table of disks
 - the timeline, the network's delays and losses, reading a scenario, the output, the exit codes, and
   that a seed repeats its run
+- that stuck blocks, and blocks on many nodes, don't slow a run down (`test/stuck.sh` and `test/wide.sh`)
 
-Run time grows with blocks times rounds. 100 nodes with 20,000 blocks take about a second for 1,200
-ticks, and with 100,000 blocks about 25 seconds for 3,000. It also grows with blocks times nodes, so
-4,000 nodes with 80,000 blocks take about 8 seconds for 200 ticks. A block that can't be repaired costs
-about as much as a safe one: 999 nodes with 50,000 blocks take about 20 seconds for 3,000 ticks, even if
-every block needs a rack that's dark. Five blocks that are being trimmed from 1,000 nodes take under a
-second for 1,000 ticks. Each report on its way holds a whole inventory, so memory grows with copies times delay.
+## Limits
+
+- A last copy can wait behind a less urgent transfer that's already under way.
+- No repair starts until every node has reported or gone missing, so one that's off from the start holds up
+  all of them for `missing_after` ticks.
+- A target that keeps rebooting, but never for long enough to go missing, can hold a long copy for good.
+- A block that's short of racks isn't trimmed, so on full disks its extras can keep another block endangered.
+  A full cluster that started safe may not be safe again once every node is back.
+- On a very lossy network, a block that needs dozens of copies may in practice never be trimmed, so a retiring
+  node that holds one isn't emptied.
+- The exit code can be 0 while a retiring node still has a block's only copy.
+- A block is shown as lost while no disk has it, so it can come back if its last chunk was on its way.
+
+## Run time
+
+Run time grows with copies times rounds. A block that can't be repaired, or that's being trimmed, costs about
+as much as any other with as many copies. It also grows with blocks times nodes, since every node is looked
+at when a repair starts or a block's copies change. Each report on its way holds a whole inventory, so memory
+grows with copies times delay.
+
+| Nodes | Blocks | Ticks | What happens | Seconds |
+|-|-|-|-|-|
+| 100 | 20,000 | 1,200 | One rack of ten goes dark and returns, and a node retires. | 2 |
+| 100 | 100,000 | 3,000 | The same. | 40 |
+| 999 | 50,000 | 3,000 | One rack of three stays dark, whether the blocks need two racks or all three. | 18 |
+| 1,000 | 50,000 | 3,000 | One rack of two stays dark, and the other has no room. | 10 |
+| 4,000 | 80,000 | 200 | One rack of ten goes dark. | 17 |
+| 1,000 | 5 | 1,000 | The blocks start on every node, and are being trimmed. | 0.2 |

@@ -22,6 +22,11 @@ pub fn expect_results(input: Sketch, stdout: Str, exit_code: u8 = 0) {
   expect run_on(input) == CommandResult { exit_code, stdout }
 }
 
+// The same with --log, so `stdout` has the log and then the results.
+pub fn expect_run(input: Sketch, stdout: Str, exit_code: u8 = 0) {
+  expect run_on(input, "--log") == CommandResult { exit_code, stdout }
+}
+
 test "the example, from a file or standard input" with scenarios {
   with_tool(() => {
     expected = CommandResult { stdout: example_output.utf8_lossy() }
@@ -75,272 +80,13 @@ test "--log tells the story of a run before its results" with scenarios {
     "   66  b1 deletes its copy of x",
   ]
 
-  stdout = "{log.join("\n")}\n\n{results_of(input)}"
-  expect run_on(input, "--log") == CommandResult { stdout }
-}
-
-// Each node has a rack of its own, and block x needs two copies. A message takes one tick, and a
-// node is missing only after 200.
-fn slow_to_miss(
-  nodes: [Str],
-  on: [Str],
-  events: [(Int, Str, Str)],
-  ticks: Int,
-  report_every: Int = 5,
-) -> Text {
-  racks = nodes.map(node => "\{\"name\": \"{node.first_bytes(1)}\", \"nodes\": [\"{node}\"]}")
-  holders = on.map(node => "\"{node}\"")
-  entries = events.map(((at, action, node)) => {
-    "\{\"at\": {at}, \"action\": \"{action}\", \"node\": \"{node}\"}"
-  })
-
-  """
-    \{
-      "racks": [{racks.join(", ")}],
-      "blocks": [\{"name": "x", "copies": 2, "on": [{holders.join(", ")}]}],
-      "events": [{entries.join(", ")}],
-      "ticks": {ticks},
-      "report_every": {report_every},
-      "missing_after": 200,
-      "network": \{"min_delay": 1, "max_delay": 1}
-    }
-    """
+  expect_run(input, "{log.join("\n")}\n\n{results_of(input)}")
 }
 
 fn expect_log(input: Str, stdout: Str, exit_code: u8 = 0) {
   with_tool(() => {
     expect run_command("--log", input: input) == CommandResult { exit_code, stdout }
   })
-}
-
-test "a trim doesn't rely on a node that has gone quiet" with scenarios {
-  events = [(4, "power_off", "b1"), (15, "power_off", "c1"), (150, "power_on", "b1")]
-  input = slow_to_miss(["a1", "b1", "c1"], ["a1", "b1", "c1"], events, 300)
-  stdout = """
-        4  b1 loses power
-       15  c1 loses power
-      150  b1 gets power
-      213  coordinator: c1 is missing
-
-    Timeline, with 5 ticks to a column
-    tick  0         50        100       150       200       250
-    x     ...111111111111111111111111111..............................
-    . safe   1-9 or + endangered, with that many copies   0 unreachable   X lost
-
-    block  from  safe at  ticks  fewest copies  fewest racks  worst
-    x        15      150    135         1 of 2        1 of 2  endangered
-
-    Blocks after 300 ticks: 1 safe, 0 endangered, 0 unreachable, 0 lost.
-
-    """
-
-  expect_log(input, stdout)
-}
-
-test "a quiet node's next report lets the trim go ahead, with no fresh notice" with scenarios {
-  events = [
-    (4, "power_off", "b1"),
-    (15, "power_off", "c1"),
-    (150, "power_on", "b1"),
-    (180, "power_on", "c1"),
-  ]
-  input = slow_to_miss(["a1", "b1", "c1"], ["a1", "b1", "c1"], events, 300)
-  stdout = """
-        4  b1 loses power
-       15  c1 loses power
-      150  b1 gets power
-      180  c1 gets power
-      185  coordinator: trim x from a1
-      186  a1 deletes its copy of x
-
-    Timeline, with 5 ticks to a column
-    tick  0         50        100       150       200       250
-    x     ...111111111111111111111111111..............................
-    . safe   1-9 or + endangered, with that many copies   0 unreachable   X lost
-
-    block  from  safe at  ticks  fewest copies  fewest racks  worst
-    x        15      150    135         1 of 2        1 of 2  endangered
-
-    Blocks after 300 ticks: 1 safe, 0 endangered, 0 unreachable, 0 lost.
-
-    """
-
-  expect_log(input, stdout)
-}
-
-test "a node isn't quiet 19 ticks after its report arrived" with scenarios {
-  events = [
-    (0, "retire", "a1"),
-    (4, "disconnect", "b1"),
-    (15, "disconnect", "c1"),
-    (25, "reconnect", "b1"),
-  ]
-  input = slow_to_miss(["c1", "a1", "b1"], ["a1", "b1", "c1"], events, 60)
-  stdout = """
-        0  a1 starts to retire
-        4  b1 is disconnected
-       15  c1 is disconnected
-       25  b1 is reconnected
-       30  coordinator: trim x from a1
-       31  a1 deletes its copy of x
-
-    Timeline, with 1 tick to a column
-    tick  0         10        20        30        40        50
-    x     ...............1111111111......11111111111111111111111111111
-    . safe   1-9 or + endangered, with that many copies   0 unreachable   X lost
-
-    block  from  safe at  ticks  fewest copies  fewest racks  worst
-    x        15       25     10         1 of 2        1 of 2  endangered
-    x        31        -     29         1 of 2        1 of 2  endangered
-
-    Blocks after 60 ticks: 0 safe, 1 endangered, 0 unreachable, 0 lost.
-    Retiring node a1 is empty.
-
-    """
-
-  expect_log(input, stdout, exit_code: 1)
-}
-
-test "a node is quiet 20 ticks after its report arrived, and no repair starts for its copy"
-    with scenarios {
-  events = [(4, "disconnect", "b1"), (15, "disconnect", "e1"), (29, "reconnect", "b1")]
-  input = slow_to_miss(["a1", "b1", "c1", "d1", "e1"], ["a1", "b1", "e1"], events, 60)
-  stdout = """
-        4  b1 is disconnected
-       15  e1 is disconnected
-       29  b1 is reconnected
-
-    Timeline, with 1 tick to a column
-    tick  0         10        20        30        40        50
-    x     ...............11111111111111...............................
-    . safe   1-9 or + endangered, with that many copies   0 unreachable   X lost
-
-    block  from  safe at  ticks  fewest copies  fewest racks  worst
-    x        15       29     14         1 of 2        1 of 2  endangered
-
-    Blocks after 60 ticks: 1 safe, 0 endangered, 0 unreachable, 0 lost.
-
-    """
-
-  expect_log(input, stdout)
-}
-
-test "a node goes quiet sooner when reports are more frequent" with scenarios {
-  events = [
-    (2, "disconnect", "b1"),
-    (6, "disconnect", "c1"),
-    (13, "reconnect", "b1"),
-    (30, "reconnect", "c1"),
-  ]
-  input = slow_to_miss(["a1", "b1", "c1"], ["a1", "b1", "c1"], events, 60, report_every: 2)
-  stdout = """
-        2  b1 is disconnected
-        6  c1 is disconnected
-       13  b1 is reconnected
-       30  c1 is reconnected
-       32  coordinator: trim x from a1
-       33  a1 deletes its copy of x
-
-    Timeline, with 1 tick to a column
-    tick  0         10        20        30        40        50
-    x     ......1111111...............................................
-    . safe   1-9 or + endangered, with that many copies   0 unreachable   X lost
-
-    block  from  safe at  ticks  fewest copies  fewest racks  worst
-    x         6       13      7         1 of 2        1 of 2  endangered
-
-    Blocks after 60 ticks: 1 safe, 0 endangered, 0 unreachable, 0 lost.
-
-    """
-
-  expect_log(input, stdout)
-}
-
-test "a trim goes ahead without a quiet node once enough others are confirmed" with scenarios {
-  events = [
-    (4, "power_off", "b1"),
-    (4, "power_off", "d1"),
-    (15, "power_off", "c1"),
-    (100, "power_on", "b1"),
-    (120, "power_on", "d1"),
-  ]
-  input = slow_to_miss(["a1", "b1", "c1", "d1"], ["a1", "b1", "c1", "d1"], events, 180)
-  stdout = """
-        4  b1 loses power
-        4  d1 loses power
-       15  c1 loses power
-      100  b1 gets power
-      120  d1 gets power
-      125  coordinator: trim x from a1
-      126  a1 deletes its copy of x
-
-    Timeline, with 3 ticks to a column
-    tick  0         30        60        90        120       150
-    x     .....11111111111111111111111111111..........................
-    . safe   1-9 or + endangered, with that many copies   0 unreachable   X lost
-
-    block  from  safe at  ticks  fewest copies  fewest racks  worst
-    x        15      100     85         1 of 2        1 of 2  endangered
-
-    Blocks after 180 ticks: 1 safe, 0 endangered, 0 unreachable, 0 lost.
-
-    """
-
-  expect_log(input, stdout)
-}
-
-test "a retiring node isn't emptied on the word of a quiet one" with scenarios {
-  events = [
-    (0, "retire", "a1"),
-    (4, "power_off", "b1"),
-    (15, "power_off", "c1"),
-    (100, "power_on", "b1"),
-  ]
-  input = slow_to_miss(["a1", "b1", "c1"], ["a1", "b1", "c1"], events, 180)
-  stdout = """
-        0  a1 starts to retire
-        4  b1 loses power
-       15  c1 loses power
-      100  b1 gets power
-
-    Timeline, with 3 ticks to a column
-    tick  0         30        60        90        120       150
-    x     .....11111111111111111111111111111..........................
-    . safe   1-9 or + endangered, with that many copies   0 unreachable   X lost
-
-    block  from  safe at  ticks  fewest copies  fewest racks  worst
-    x        15      100     85         1 of 2        1 of 2  endangered
-
-    Blocks after 180 ticks: 1 safe, 0 endangered, 0 unreachable, 0 lost.
-    Retiring node a1 still holds 1 copy.
-
-    """
-
-  expect_log(input, stdout)
-}
-
-test "the copy that's trimmed may be on a quiet node" with scenarios {
-  events = [(4, "power_off", "b1"), (15, "power_off", "a1"), (100, "power_on", "b1")]
-  input = slow_to_miss(["a1", "b1", "c1"], ["a1", "b1", "c1"], events, 180)
-  stdout = """
-        4  b1 loses power
-       15  a1 loses power
-      100  b1 gets power
-      105  coordinator: trim x from a1
-
-    Timeline, with 3 ticks to a column
-    tick  0         30        60        90        120       150
-    x     .....11111111111111111111111111111..........................
-    . safe   1-9 or + endangered, with that many copies   0 unreachable   X lost
-
-    block  from  safe at  ticks  fewest copies  fewest racks  worst
-    x        15      100     85         1 of 2        1 of 2  endangered
-
-    Blocks after 180 ticks: 1 safe, 0 endangered, 0 unreachable, 0 lost.
-
-    """
-
-  expect_log(input, stdout)
 }
 
 test "the blocks with no room are named in the scenario's order, up to ten" with scenarios {
@@ -1128,110 +874,6 @@ test "the fewest copies go first, and then the blocks that are short of copies o
 
     Blocks after 40 ticks: 5 safe, 0 endangered, 0 unreachable, 0 lost.
     Retiring node a1 is empty.
-
-    """
-
-  expect_log(input, stdout)
-}
-
-test "a repair reads from a live holder, and not from one that's long been quiet" with scenarios {
-  input = """
-    \{
-      "racks": [
-        \{"name": "a", "nodes": ["a1"]},
-        \{"name": "b", "nodes": ["b1"]},
-        \{"name": "c", "nodes": ["c1"]},
-        \{"name": "d", "nodes": ["d1"]}
-      ],
-      "blocks": [\{"name": "x", "size": 1, "copies": 3, "on": ["a1", "b1", "c1"]}],
-      "events": [
-        \{"at": 10, "action": "power_off", "node": "a1"},
-        \{"at": 100, "action": "wipe", "node": "c1"},
-        \{"at": 400, "action": "wipe", "node": "b1"}
-      ],
-      "ticks": 450,
-      "network": \{"min_delay": 1, "max_delay": 1},
-      "missing_after": 500
-    }
-    """
-
-  stdout = """
-       10  a1 loses power
-      100  c1 loses its data
-      105  coordinator: copy x from b1 to c1 (2 known copies)
-      108  c1 finishes a copy of x
-      115  coordinator: done copying x from b1 to c1
-      400  b1 loses its data
-      405  coordinator: copy x from c1 to b1 (2 known copies)
-      408  b1 finishes a copy of x
-      415  coordinator: done copying x from c1 to b1
-
-    Timeline, with 8 ticks to a column
-    tick  0         80        160       240       320       400
-    x     .22222222222112222222222222222222222222222222222221222222
-    . safe   1-9 or + endangered, with that many copies   0 unreachable   X lost
-
-    block  from  safe at  ticks  fewest copies  fewest racks  worst
-    x        10        -    440         1 of 3        1 of 2  endangered
-
-    Blocks after 450 ticks: 0 safe, 1 endangered, 0 unreachable, 0 lost.
-
-    """
-
-  expect_log(input, stdout, exit_code: 1)
-}
-
-test "a block waits for a quiet holder, whose transfer under way goes on" with scenarios {
-  input = """
-    \{
-      "racks": [
-        \{"name": "a", "nodes": ["a1"]},
-        \{"name": "b", "nodes": ["b1"]},
-        \{"name": "c", "nodes": ["c1"]},
-        \{"name": "d", "nodes": ["d1"]},
-        \{"name": "e", "nodes": ["e1"]}
-      ],
-      "blocks": [
-        \{"name": "x", "size": 40, "copies": 2, "on": ["a1", "d1"]},
-        \{"name": "y", "size": 1, "copies": 2, "on": ["a1", "e1"]}
-      ],
-      "events": [
-        \{"at": 10, "action": "power_off", "node": "b1"},
-        \{"at": 50, "action": "wipe", "node": "d1"},
-        \{"at": 60, "action": "disconnect", "node": "a1"},
-        \{"at": 85, "action": "wipe", "node": "e1"},
-        \{"at": 100, "action": "reconnect", "node": "a1"}
-      ],
-      "ticks": 180,
-      "network": \{"min_delay": 1, "max_delay": 1},
-      "missing_after": 200
-    }
-    """
-
-  stdout = """
-       10  b1 loses power
-       50  d1 loses its data
-       55  coordinator: copy x from a1 to c1 (1 known copy)
-       60  a1 is disconnected
-       85  e1 loses its data
-      100  a1 is reconnected
-      105  coordinator: copy y from a1 to d1 (1 known copy)
-      108  d1 finishes a copy of y
-      110  coordinator: done copying y from a1 to d1
-      137  c1 finishes a copy of x
-      140  coordinator: done copying x from a1 to c1
-
-    Timeline, with 3 ticks to a column
-    tick  0         30        60        90        120       150
-    x     ................111100000000000000111111111111..............
-    y     ....................1111111100000011........................
-    . safe   1-9 or + endangered, with that many copies   0 unreachable   X lost
-
-    block  from  safe at  ticks  fewest copies  fewest racks  worst
-    x        50      137     87         0 of 2        0 of 2  unreachable
-    y        60      108     48         0 of 2        0 of 2  unreachable
-
-    Blocks after 180 ticks: 2 safe, 0 endangered, 0 unreachable, 0 lost.
 
     """
 

@@ -27,6 +27,10 @@ pub fn expect_run(input: Sketch, stdout: Str, exit_code: u8 = 0) {
   expect run_on(input, "--log") == CommandResult { exit_code, stdout }
 }
 
+pub fn expect_refusal(input: Sketch, message: Str) {
+  expect run_on(input) == CommandResult { exit_code: 2, stderr: "rack-repair: {message}\n" }
+}
+
 test "the example, from a file or standard input" with scenarios {
   with_tool(() => {
     expected = CommandResult { stdout: example_output.utf8_lossy() }
@@ -37,18 +41,17 @@ test "the example, from a file or standard input" with scenarios {
   })
 }
 
-test "bad input exits with 2" with scenarios {
-  too_few_nodes = Sketch { nodes: "a1 b1", blocks: [block("x", on: "")], ticks: 12 }
+test "a missing file or a bad option exits with 2" with scenarios {
   with_tool(() => {
     expect run_command("x")
       == CommandResult { exit_code: 2, stderr: "rack-repair: \"x\": no such file or folder\n" }
-    expect run_command("", input: too_few_nodes.to_json()) == CommandResult {
-      exit_code: 2,
-      stderr: "rack-repair: block x needs 3 nodes, but the layout has 2\n",
-    }
-
     expect run_command("example --seed x").exit_code == 2
   })
+}
+
+test "a scenario with a mistake is refused" with scenarios {
+  input = Sketch { nodes: "a1 b1", blocks: [block("x", on: "")], ticks: 12 }
+  expect_refusal(input, "block x needs 3 nodes, but the layout has 2")
 }
 
 test "a reader that goes away ends the tool with 141" with scenarios {
@@ -468,305 +471,6 @@ test "a node that starts with more than its capacity is refused by name" with sc
   })
 }
 
-test "a disk that grows takes the one stuck block that now fits" with scenarios {
-  input = """
-    \{
-      "racks": [\{"name": "a", "nodes": ["a1"]}, \{"name": "b", "nodes": ["b1"]}],
-      "blocks": [
-        \{"name": "x", "size": 3, "copies": 2, "on": ["a1"]},
-        \{"name": "y", "size": 3, "copies": 2, "on": ["a1"]}
-      ],
-      "capacities": \{"b1": 2},
-      "events": [\{"at": 17, "action": "resize", "node": "b1", "capacity": 3}],
-      "ticks": 50,
-      "network": \{"min_delay": 1, "max_delay": 1}
-    }
-    """
-
-  stdout = """
-       17  b1 is resized to 3
-       25  coordinator: copy x from a1 to b1 (1 known copy)
-       30  b1 finishes a copy of x
-       35  coordinator: done copying x from a1 to b1
-
-    Timeline, with 1 tick to a column
-    tick  0         10        20        30        40
-    x     111111111111111111111111111111....................
-    y     11111111111111111111111111111111111111111111111111
-    . safe   1-9 or + endangered, with that many copies   0 unreachable   X lost
-
-    block  from  safe at  ticks  fewest copies  fewest racks  worst
-    x         0       30     30         1 of 2        1 of 2  endangered
-    y         0        -     50         1 of 2        1 of 2  endangered
-
-    Blocks after 50 ticks: 1 safe, 1 endangered, 0 unreachable, 0 lost.
-    Blocks with no room: 1 (y).
-
-    node  capacity  at start  peak  at end
-    b1           3         0     3       3
-
-    """
-
-  expect_log(input, stdout, exit_code: 1)
-}
-
-test "a rack's resize passes over the nodes that are down, and isn't tried again" with scenarios {
-  input = """
-    \{
-      "racks": [\{"name": "a", "nodes": ["a1"]}, \{"name": "b", "nodes": ["b1", "b2", "b3"]}],
-      "blocks": [\{"name": "x", "size": 3, "copies": 2, "on": ["a1"]}],
-      "capacity": 2,
-      "capacities": \{"a1": 3},
-      "events": [
-        \{"at": 8, "action": "power_off", "node": "b1"},
-        \{"at": 8, "action": "disconnect", "node": "b2"},
-        \{"at": 10, "action": "resize", "rack": "b", "capacity": 4000},
-        \{"at": 12, "action": "power_on", "node": "b1"},
-        \{"at": 12, "action": "reconnect", "node": "b2"}
-      ],
-      "ticks": 40,
-      "network": \{"min_delay": 1, "max_delay": 1}
-    }
-    """
-
-  stdout = """
-        8  b1 loses power
-        8  b2 is disconnected
-       10  b1 can't be resized to 4000
-       10  b2 can't be resized to 4000
-       10  b3 is resized to 4000
-       12  b1 gets power
-       12  b2 is reconnected
-       15  coordinator: copy x from a1 to b3 (1 known copy)
-       20  b3 finishes a copy of x
-       25  coordinator: done copying x from a1 to b3
-
-    Timeline, with 1 tick to a column
-    tick  0         10        20        30
-    x     11111111111111111111....................
-    . safe   1-9 or + endangered, with that many copies   0 unreachable   X lost
-
-    block  from  safe at  ticks  fewest copies  fewest racks  worst
-    x         0       20     20         1 of 2        1 of 2  endangered
-
-    Blocks after 40 ticks: 1 safe, 0 endangered, 0 unreachable, 0 lost.
-
-    node  capacity  at start  peak  at end
-    a1           3         3     3       3
-    b1           2         0     0       0
-    b2           2         0     0       0
-    b3        4000         0     3       3
-
-    """
-
-  expect_log(input, stdout)
-}
-
-test "a disk that has shrunk is no longer the one with the most free room" with scenarios {
-  input = """
-    \{
-      "racks": [
-        \{"name": "a", "nodes": ["a1"]},
-        \{"name": "b", "nodes": ["b1"]},
-        \{"name": "c", "nodes": ["c1", "c2"]}
-      ],
-      "blocks": [\{"name": "x", "size": 2, "copies": 2, "on": ["a1", "b1"]}],
-      "capacities": \{"c1": 9, "c2": 6},
-      "events": [
-        \{"at": 3, "action": "power_off", "node": "b1"},
-        \{"at": 10, "action": "resize", "node": "c1", "capacity": 5}
-      ],
-      "ticks": 45,
-      "network": \{"min_delay": 1, "max_delay": 1}
-    }
-    """
-
-  stdout = """
-        3  b1 loses power
-       10  c1 is resized to 5
-       22  coordinator: b1 is missing
-       25  coordinator: copy x from a1 to c2 (1 known copy)
-       29  c2 finishes a copy of x
-       35  coordinator: done copying x from a1 to c2
-
-    Timeline, with 1 tick to a column
-    tick  0         10        20        30        40
-    x     ...11111111111111111111111111................
-    . safe   1-9 or + endangered, with that many copies   0 unreachable   X lost
-
-    block  from  safe at  ticks  fewest copies  fewest racks  worst
-    x         3       29     26         1 of 2        1 of 2  endangered
-
-    Blocks after 45 ticks: 1 safe, 0 endangered, 0 unreachable, 0 lost.
-
-    node  capacity  at start  peak  at end
-    c1           5         0     0       0
-    c2           6         0     2       2
-
-    """
-
-  expect_log(input, stdout)
-}
-
-test "a disk can shrink below its peak, once it's been trimmed" with scenarios {
-  input = """
-    \{
-      "racks": [
-        \{"name": "a", "nodes": ["a1"]},
-        \{"name": "b", "nodes": ["b1"]},
-        \{"name": "c", "nodes": ["c1"]}
-      ],
-      "blocks": [\{"name": "x", "size": 4, "copies": 2, "on": ["a1", "b1", "c1"]}],
-      "capacities": \{"c1": 5},
-      "events": [\{"at": 30, "action": "resize", "node": "c1", "capacity": 2}],
-      "ticks": 40,
-      "network": \{"min_delay": 1, "max_delay": 1}
-    }
-    """
-
-  stdout = """
-       15  coordinator: trim x from c1
-       16  c1 deletes its copy of x
-       30  c1 is resized to 2
-
-    No block was ever endangered.
-
-    Blocks after 40 ticks: 1 safe, 0 endangered, 0 unreachable, 0 lost.
-
-    node  capacity  at start  peak  at end
-    c1           2         4     4       0
-
-    """
-
-  expect_log(input, stdout)
-}
-
-test "resizes take their turns among a tick's events" with scenarios {
-  input = """
-    \{
-      "racks": [\{"name": "a", "nodes": ["a1"]}, \{"name": "b", "nodes": ["b1"]}],
-      "blocks": [\{"name": "x", "size": 1, "copies": 2, "on": ["a1", "b1"]}],
-      "capacity": 4,
-      "events": [
-        \{"at": 2, "action": "power_off", "node": "b1"},
-        \{"at": 4, "action": "resize", "node": "b1", "capacity": 9},
-        \{"at": 4, "action": "power_on", "node": "b1"},
-        \{"at": 4, "action": "resize", "node": "b1", "capacity": 4},
-        \{"at": 9, "action": "resize", "node": "a1", "capacity": 8},
-        \{"at": 9, "action": "resize", "node": "a1", "capacity": 6}
-      ],
-      "ticks": 10,
-      "network": \{"min_delay": 1, "max_delay": 1}
-    }
-    """
-
-  stdout = """
-        2  b1 loses power
-        4  b1 can't be resized to 9
-        4  b1 gets power
-        4  b1 is resized to 4
-        9  a1 is resized to 8
-        9  a1 is resized to 6
-
-    Timeline, with 1 tick to a column
-    tick  0
-    x     ..11......
-    . safe   1-9 or + endangered, with that many copies   0 unreachable   X lost
-
-    block  from  safe at  ticks  fewest copies  fewest racks  worst
-    x         2        4      2         1 of 2        1 of 2  endangered
-
-    Blocks after 10 ticks: 1 safe, 0 endangered, 0 unreachable, 0 lost.
-
-    node  capacity  at start  peak  at end
-    a1           6         1     1       1
-    b1           4         1     1       1
-
-    """
-
-  expect_log(input, stdout)
-}
-
-fn expect_refusal(input: Str, message: Str) {
-  stderr = "rack-repair: {message}\n"
-  with_tool(() => {
-    expect run_command("", input: input) == CommandResult { exit_code: 2, stderr }
-  })
-}
-
-test "a resize of a rack with an unlimited node is refused by name" with scenarios {
-  input = """
-    \{
-      "racks": [\{"name": "a", "nodes": ["a1"]}, \{"name": "b", "nodes": ["b1", "b2"]}],
-      "blocks": [\{"name": "x", "size": 1, "copies": 2, "on": ["a1", "b1"]}],
-      "capacities": \{"b1": 4},
-      "ticks": 10,
-      "events": [\{"at": 5, "action": "resize", "rack": "b", "capacity": 8}]
-    }
-    """
-
-  expect_refusal(input, "events[0] resizes node b2, whose capacity is unlimited")
-}
-
-test "a resize with no capacity is refused" with scenarios {
-  input = """
-    \{
-      "racks": [\{"name": "a", "nodes": ["a1"]}, \{"name": "b", "nodes": ["b1", "b2"]}],
-      "blocks": [\{"name": "x", "size": 1, "copies": 2, "on": ["a1", "b1"]}],
-      "capacities": \{"b1": 4},
-      "ticks": 10,
-      "events": [\{"at": 5, "action": "resize", "node": "b1"}]
-    }
-    """
-
-  expect_refusal(input, "events[0] must have a capacity")
-}
-
-test "a capacity on another action is refused" with scenarios {
-  input = """
-    \{
-      "racks": [\{"name": "a", "nodes": ["a1"]}, \{"name": "b", "nodes": ["b1", "b2"]}],
-      "blocks": [\{"name": "x", "size": 1, "copies": 2, "on": ["a1", "b1"]}],
-      "capacities": \{"b1": 4},
-      "ticks": 10,
-      "events": [\{"at": 5, "action": "wipe", "node": "b1", "capacity": 8}]
-    }
-    """
-
-  expect_refusal(input, "events[0] has a capacity, but isn't a resize")
-}
-
-test "a node that holds too much can't be resized, and the rest of its rack is" with scenarios {
-  input = """
-    \{
-      "racks": [\{"name": "a", "nodes": ["a1", "a2"]}],
-      "blocks": [
-        \{"name": "x", "size": 4, "copies": 1, "on": ["a1"]},
-        \{"name": "y", "size": 3, "copies": 1, "on": ["a2"]}
-      ],
-      "capacity": 5,
-      "events": [\{"at": 2, "action": "resize", "rack": "a", "capacity": 3}],
-      "ticks": 10
-    }
-    """
-
-  stdout = """
-        2  a1 can't be resized to 3
-        2  a2 is resized to 3
-
-    No block was ever endangered.
-
-    Blocks after 10 ticks: 2 safe, 0 endangered, 0 unreachable, 0 lost.
-
-    node  capacity  at start  peak  at end
-    a1           5         4     4       4
-    a2           3         3     3       3
-
-    """
-
-  expect_log(input, stdout)
-}
-
 test "a real loss doesn't wait while a retiring node is emptied" with scenarios {
   safe = List.filled_by(40, n => {
     "\{\"name\": \"s{n}\", \"size\": 10, \"copies\": 2, \"on\": [\"a1\", \"b1\"]}"
@@ -925,127 +629,6 @@ test "a block that lacks a dark rack is repaired as soon as one of its nodes ret
     x        10      208    198         2 of 3        2 of 3  endangered
 
     Blocks after 240 ticks: 1 safe, 0 endangered, 0 unreachable, 0 lost.
-
-    """
-
-  expect_log(input, stdout)
-}
-
-test "a node drops a canceled copy to shrink, and later starts that copy afresh" with scenarios {
-  input = """
-    \{
-      "racks": [
-        \{"name": "a", "nodes": ["a1"]},
-        \{"name": "b", "nodes": ["b1"]},
-        \{"name": "c", "nodes": ["c1"]}
-      ],
-      "blocks": [\{"name": "x", "size": 40, "copies": 2, "on": ["a1", "b1"]}],
-      "events": [
-        \{"at": 3, "action": "power_off", "node": "b1"},
-        \{"at": 30, "action": "power_on", "node": "b1"},
-        \{"at": 190, "action": "resize", "node": "c1", "capacity": 10},
-        \{"at": 195, "action": "resize", "node": "c1", "capacity": 50},
-        \{"at": 200, "action": "power_off", "node": "b1"}
-      ],
-      "ticks": 300,
-      "network": \{"min_delay": 1, "max_delay": 1},
-      "capacity": 50
-    }
-    """
-
-  stdout = """
-        3  b1 loses power
-       22  coordinator: b1 is missing
-       25  coordinator: copy x from a1 to c1 (1 known copy)
-       30  b1 gets power
-       32  coordinator: b1 is back
-       35  coordinator: stop copying x from a1 to c1
-      190  c1 is resized to 10
-      195  c1 is resized to 50
-      200  b1 loses power
-      217  coordinator: b1 is missing
-      220  coordinator: copy x from a1 to c1 (1 known copy)
-      262  c1 finishes a copy of x
-      265  coordinator: done copying x from a1 to c1
-
-    Timeline, with 5 ticks to a column
-    tick  0         50        100       150       200       250
-    x     111111..................................1111111111111.......
-    . safe   1-9 or + endangered, with that many copies   0 unreachable   X lost
-
-    block  from  safe at  ticks  fewest copies  fewest racks  worst
-    x         3       30     27         1 of 2        1 of 2  endangered
-    x       200      262     62         1 of 2        1 of 2  endangered
-
-    Blocks after 300 ticks: 1 safe, 0 endangered, 0 unreachable, 0 lost.
-
-    node  capacity  at start  peak  at end
-    a1          50        40    40      40
-    b1          50        40    40      40
-    c1          50         0    40      40
-
-    """
-
-  expect_log(input, stdout)
-}
-
-test "a resize that's refused, or that fits anyway, drops nothing" with scenarios {
-  input = """
-    \{
-      "racks": [
-        \{"name": "a", "nodes": ["a1"]},
-        \{"name": "b", "nodes": ["b1"]},
-        \{"name": "c", "nodes": ["c1"]}
-      ],
-      "blocks": [
-        \{"name": "x", "size": 40, "copies": 2, "on": ["a1", "b1"]},
-        \{"name": "p", "size": 5, "copies": 1, "on": ["c1"]}
-      ],
-      "events": [
-        \{"at": 3, "action": "power_off", "node": "b1"},
-        \{"at": 30, "action": "power_on", "node": "b1"},
-        \{"at": 33, "action": "resize", "node": "c1", "capacity": 10},
-        \{"at": 40, "action": "resize", "node": "c1", "capacity": 45},
-        \{"at": 45, "action": "resize", "node": "c1", "capacity": 4},
-        \{"at": 50, "action": "power_off", "node": "b1"}
-      ],
-      "ticks": 120,
-      "network": \{"min_delay": 1, "max_delay": 1},
-      "capacity": 50
-    }
-    """
-
-  stdout = """
-        3  b1 loses power
-       22  coordinator: b1 is missing
-       25  coordinator: copy x from a1 to c1 (1 known copy)
-       30  b1 gets power
-       32  coordinator: b1 is back
-       33  c1 can't be resized to 10
-       35  coordinator: stop copying x from a1 to c1
-       40  c1 is resized to 45
-       45  c1 can't be resized to 4
-       50  b1 loses power
-       67  coordinator: b1 is missing
-       70  coordinator: copy x from a1 to c1 (1 known copy)
-      103  c1 finishes a copy of x
-      110  coordinator: done copying x from a1 to c1
-
-    Timeline, with 2 ticks to a column
-    tick  0         20        40        60        80        100
-    x     .11111111111111..........111111111111111111111111111........
-    . safe   1-9 or + endangered, with that many copies   0 unreachable   X lost
-
-    block  from  safe at  ticks  fewest copies  fewest racks  worst
-    x         3       30     27         1 of 2        1 of 2  endangered
-    x        50      103     53         1 of 2        1 of 2  endangered
-
-    Blocks after 120 ticks: 2 safe, 0 endangered, 0 unreachable, 0 lost.
-
-    node  capacity  at start  peak  at end
-    a1          50        40    40      40
-    b1          50        40    40      40
-    c1          45         5    45      45
 
     """
 

@@ -377,3 +377,39 @@ test "a block waits for a quiet holder, whose transfer under way goes on" with s
 
   expect_run(input, stdout)
 }
+
+test "a quiet rack is passed over for one that the block already has" with scenarios {
+  input = Sketch {
+    nodes: "a1 a2 a3 b1 c1",
+    blocks: [block("x", on: "a1 a2 b1", copies: 3)],
+    events: [
+      event(10, "disconnect", node: "c1"),
+      event(40, "wipe", node: "a2"),
+      event(70, "reconnect", node: "c1"),
+    ],
+    ticks: 100,
+    missing_after: 200,
+  }
+
+  stdout = """
+       10  c1 is disconnected
+       40  a2 loses its data
+       45  coordinator: copy x from a1 to a2 (2 known copies)
+       48  a2 finishes a copy of x
+       55  coordinator: done copying x from a1 to a2
+       70  c1 is reconnected
+
+    Timeline, with 2 ticks to a column
+    tick  0         20        40        60        80
+    x     ....................2222..........................
+    . safe   1-9 or + endangered, with that many copies   0 unreachable   X lost
+
+    block  from  safe at  ticks  fewest copies  fewest racks  worst
+    x        40       48      8         2 of 3        2 of 2  endangered
+
+    Blocks after 100 ticks: 1 safe, 0 endangered, 0 unreachable, 0 lost.
+
+    """
+
+  expect_run(input, stdout)
+}

@@ -135,3 +135,72 @@ test "a block that lacks a dark rack is repaired as soon as one of its nodes ret
 
   expect_run(input, stdout)
 }
+
+test "a retiring rack is emptied, a copy of each block at a time" with scenarios {
+  input = Sketch {
+    nodes: "a1 a2 b1 c1",
+    blocks: [block("x", on: "a1 b1", copies: 2), block("y", on: "a1 a2", copies: 2, racks: 1)],
+    events: [event(10, "retire", rack: "a")],
+    ticks: 60,
+  }
+
+  stdout = """
+       10  a1 starts to retire
+       10  a2 starts to retire
+       10  coordinator: copy y from a1 to c1 (2 known copies)
+       10  coordinator: copy x from b1 to c1 (2 known copies)
+       10  coordinator: copy y from a2 to b1 (2 known copies)
+       13  b1 finishes a copy of y
+       13  c1 finishes a copy of y
+       13  c1 finishes a copy of x
+       15  coordinator: done copying y from a1 to c1
+       15  coordinator: done copying x from b1 to c1
+       20  coordinator: done copying y from a2 to b1
+       20  coordinator: trim x from a1
+       21  a1 deletes its copy of x
+       25  coordinator: trim y from a1
+       26  a1 deletes its copy of y
+       35  coordinator: trim y from a2
+       36  a2 deletes its copy of y
+
+    No block was ever endangered.
+
+    Blocks after 60 ticks: 2 safe, 0 endangered, 0 unreachable, 0 lost.
+    Retiring node a1 is empty.
+    Retiring node a2 is empty.
+
+    """
+
+  expect_run(input, stdout)
+}
+
+test "no repair starts until a node that's off from the start is missing" with scenarios {
+  input = Sketch {
+    nodes: "a1 b1 c1",
+    blocks: [block("x", on: "a1", copies: 2)],
+    events: [event(0, "power_off", node: "c1")],
+    ticks: 60,
+    missing_after: 42,
+  }
+
+  stdout = """
+        0  c1 loses power
+       42  coordinator: c1 is missing
+       45  coordinator: copy x from a1 to b1 (1 known copy)
+       48  b1 finishes a copy of x
+       55  coordinator: done copying x from a1 to b1
+
+    Timeline, with 1 tick to a column
+    tick  0         10        20        30        40        50
+    x     111111111111111111111111111111111111111111111111............
+    . safe   1-9 or + endangered, with that many copies   0 unreachable   X lost
+
+    block  from  safe at  ticks  fewest copies  fewest racks  worst
+    x         0       48     48         1 of 2        1 of 2  endangered
+
+    Blocks after 60 ticks: 1 safe, 0 endangered, 0 unreachable, 0 lost.
+
+    """
+
+  expect_run(input, stdout)
+}

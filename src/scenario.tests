@@ -44,11 +44,13 @@ test "events in the same tick keep their order" {
     == [first.1, second.1, second.1]
 }
 
-// Returns why the sample is refused after one edit.
-fn refusal(from: Str, to: Str) -> Text {
-  _ = parse(sample.replace(from, to)) catch e { return e.message }
+fn refusal_of(source: Str) -> Text {
+  _ = parse(source) catch e { return e.message }
   "accepted"
 }
+
+// Returns why the sample is refused after one edit.
+fn refusal(from: Str, to: Str) -> Text { refusal_of(sample.replace(from, to)) }
 
 test "names are unique, known and printable" {
   expect refusal(`"west"`, `"east"`) == "two racks are named east"
@@ -132,6 +134,55 @@ test "starting blocks whose total would overflow fit only on an unlimited node" 
   expect refusal(`"blocks": [`, huge) == "accepted"
   expect refusal(`"blocks": [`, `"capacity": 9223372036854775807, ` + huge)
     == "node e1 starts with more than its capacity"
+}
+
+const full_of_mistakes = """
+  \{
+    "ticks": 10,
+    "events": [
+      \{"at": 10, "action": "resize", "node": "n9", "rack": "r9"},
+      \{"at": 11, "action": "wipe", "node": "n8", "capacity": 7}
+    ],
+    "blocks": [
+      \{"name": "x", "size": 5, "copies": 2, "on": ["e1", "n7"]},
+      \{"name": "x", "on": [], "copies": 9}
+    ],
+    "capacities": \{"e1": 0, "n6": 0},
+    "transfer_limits": \{"n5": 1},
+    "racks": [\{"name": "east", "nodes": ["e1", "e1"]}, \{"name": "east", "nodes": []}]
+  }
+  """
+
+test "of several mistakes, the same one is always refused first" {
+  // Each row has a refusal, and the edit that gets past it.
+  steps = [
+    ("two racks are named east", `"east", "nodes": []`, `"west", "nodes": []`),
+    ("rack west has no nodes", `"nodes": []`, `"nodes": ["w1"]`),
+    ("two nodes are named e1", `"e1", "e1"`, `"e1", "e2"`),
+    ("transfer_limits names an unknown node, n5", "n5", "e1"),
+    ("node e1 must have a capacity of at least 1", `"e1": 0`, `"e1": 4`),
+    ("capacities names an unknown node, n6", `"n6": 0`, `"e2": 1`),
+    ("two blocks are named x", `"x", "on"`, `"y", "on"`),
+    ("block y needs 9 nodes, but the layout has 3", `"copies": 9`, `"copies": 1`),
+    ("block x names an unknown node, n7", "n7", "w1"),
+    ("node e1 starts with more than its capacity", `"size": 5`, `"size": 4`),
+    ("events[0] is at tick 10, but the last is 9", `"at": 10`, `"at": 9`),
+    ("events[0] must have a capacity", `"resize"`, `"resize", "capacity": 8`),
+    ("events[0] must name either a node or a rack", `"node": "n9", `, ""),
+    ("events[0] names an unknown rack, r9", "r9", "west"),
+    ("events[0] resizes node w1, whose capacity is unlimited", `"rack": "west"`, `"rack": "east"`),
+    ("events[1] is at tick 11, but the last is 9", `"at": 11`, `"at": 1`),
+    ("events[1] has a capacity, but isn't a resize", `, "capacity": 7`, ""),
+    ("events[1] names an unknown node, n8", "n8", "w1"),
+  ]
+
+  var source: Text = full_of_mistakes
+  for (message, from, to) in steps {
+    expect refusal_of(source) == message
+    source = source.replace(from, to)
+  }
+
+  expect refusal_of(source) == "accepted"
 }
 
 test "damaged input is read or refused, and never panics" (position: u16, new_byte: u8?) {

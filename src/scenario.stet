@@ -47,7 +47,7 @@ data ScenarioFile {
   transfer_limit: Positive = 2,
   transfer_limits: Map<Text, Positive> = Map(),
   capacity: Positive? = none,
-  capacities: Map<Text, Int> = Map(),  // `parse` checks these, so as to name the node.
+  capacities: Map<Text, Int> = Map(),  // These are checked later, so as to name the node.
   network: Conditions = Conditions {},
   seed: Int = 1,
 } where missing_after > report_every, "missing_after must be more than report_every"
@@ -80,70 +80,23 @@ pub spec fn is_in_order(incidents: [Incident]) -> Bool {
   }
 }
 
+// A scenario with several mistakes is refused for the first that these steps come to.
 pub fn parse(source: [u8]) -> Scenario {
   claim if succeeds { is_in_order(result.incidents) }
 
   file = json.decode_strict<ScenarioFile>(source) catch e { fail Invalid { message: "{e}" } }
-  rack_ids = number("rack", file.racks.map(rack => rack.name))
-  capacity: Room = if file.capacity is some(chunks) { :limited(chunks) } else { :unlimited }
-  var nodes = List<NodeSpec>()
-  for rack, entry in file.racks {
-    if entry.nodes.is_empty() { fail Invalid { message: "rack {entry.name} has no nodes" } }
-    for name in entry.nodes {
-      nodes.push(NodeSpec { name, rack, transfer_limit: file.transfer_limit, capacity })
-    }
-  }
-
-  node_ids = number("node", nodes.map(node => Name(node.name)))
-  for name, limit in file.transfer_limits {
-    nodes[look_up("node", node_ids, name, "transfer_limits")].transfer_limit = limit
-  }
-
-  for name, chunks in file.capacities {
-    node = look_up("node", node_ids, name, "capacities")
-    if chunks < 1 {
-      fail Invalid { message: "node {name} must have a capacity of at least 1" }
-    }
-
-    nodes[node].capacity = :limited(chunks)
-  }
+  var roster = read_racks(file)
+  roster.set_transfer_limits(file.transfer_limits)
+  roster.set_capacities(file.capacities)
 
   _ = number("block", file.blocks.map(block => block.name))
-  blocks = file.blocks.map(block => block_spec(block, nodes.size, file.racks.size))
-  placed_on = file.blocks.map(block => starting_nodes(block, node_ids))
-  check_starting_room(nodes, blocks, placed_on)
+  blocks = file.blocks.map(block => block_spec(block, roster.nodes.size, file.racks.size))
+  placed_on = file.blocks.map(block => starting_nodes(block, roster))
+  check_starting_room(roster.nodes, blocks, placed_on)
 
-  var incidents = List<Incident>()
-  for index, event in file.events {
-    place = "events[{index}]"
-    if event.at >= file.ticks {
-      fail Invalid { message: "{place} is at tick {event.at}, but the last is {file.ticks - 1}" }
-    }
-
-    action = event.to_action(place)
-    covered: List<NodeId> = match (event.node, event.rack) {
-      (some(name), none) => [look_up("node", node_ids, name, place)]
-      (none, some(name)) => {
-        rack = look_up("rack", rack_ids, name, place)
-        file.racks[rack].nodes.map(member => node_ids[member])
-      }
-      else => fail Invalid { message: "{place} must name either a node or a rack" }
-    }
-
-    for node in covered {
-      if action is :resize(_) and nodes[node].capacity is :unlimited {
-        fail Invalid {
-          message: "{place} resizes node {nodes[node].name}, whose capacity is unlimited",
-        }
-      }
-
-      incidents.push(Incident { at: event.at, action, node })
-    }
-  }
-
-  incidents.sort_by(incident => incident.at)
+  incidents = read_events(file.events, file.ticks, roster)
   Scenario {
-    layout: Layout { nodes, blocks },
+    layout: Layout { nodes: take roster.nodes, blocks },
     placed_on,
     incidents,
     ticks: file.ticks,
@@ -154,19 +107,50 @@ pub fn parse(source: [u8]) -> Scenario {
   }
 }
 
-fn EventEntry.to_action(self, place: Str) -> Action {
-  if @capacity is not none and @action is not :resize {
-    fail Invalid { message: "{place} has a capacity, but isn't a resize" }
+// The nodes, and what it takes to find them by their own names or by their racks'.
+data Roster {
+  nodes: List<NodeSpec>,
+  racks: List<List<NodeId>>,
+  node_ids: Map<Text, Size>,
+  rack_ids: Map<Text, Size>,
+}
+
+// Gives each node the common transfer limit and capacity.
+fn read_racks(file: ScenarioFile) -> Roster {
+  rack_ids = number("rack", file.racks.map(rack => rack.name))
+  capacity: Room = if file.capacity is some(chunks) { :limited(chunks) } else { :unlimited }
+  var nodes = List<NodeSpec>(), racks = List<List<NodeId>>()
+  for rack, entry in file.racks {
+    if entry.nodes.is_empty() { fail Invalid { message: "rack {entry.name} has no nodes" } }
+    racks.push(List.filled_by(entry.nodes.size, at => NodeId(nodes.size + at)))
+    for name in entry.nodes {
+      nodes.push(NodeSpec { name, rack, transfer_limit: file.transfer_limit, capacity })
+    }
   }
 
-  match @action {
-    :power_off => :power_off
-    :power_on => :power_on
-    :disconnect => :disconnect
-    :reconnect => :reconnect
-    :wipe => :wipe
-    :retire => :retire
-    :resize => :resize(@capacity else fail Invalid { message: "{place} must have a capacity" })
+  node_ids = number("node", nodes.map(node => Name(node.name)))
+  Roster { nodes, racks, node_ids, rack_ids }
+}
+
+fn Roster.find_node(self, name: Str, place: Str) -> NodeId {
+  look_up("node", @node_ids, name, place)
+}
+
+fn Roster.set_transfer_limits(edit self, limits: Map<Text, Positive>) {
+  for name, limit in limits {
+    node = @find_node(name, "transfer_limits")
+    @nodes[node].transfer_limit = limit
+  }
+}
+
+fn Roster.set_capacities(edit self, capacities: Map<Text, Int>) {
+  for name, chunks in capacities {
+    node = @find_node(name, "capacities")
+    if chunks < 1 {
+      fail Invalid { message: "node {name} must have a capacity of at least 1" }
+    }
+
+    @nodes[node].capacity = :limited(chunks)
   }
 }
 
@@ -199,9 +183,9 @@ fn block_spec(block: BlockEntry, node_count: Size, rack_count: Size) -> BlockSpe
   BlockSpec { name: block.name, chunks: block.size, need }
 }
 
-fn starting_nodes(block: BlockEntry, node_ids: Map<Text, Size>) -> List<NodeId> {
+fn starting_nodes(block: BlockEntry, roster: Roster) -> List<NodeId> {
   place = "block {block.name}"
-  nodes = block.on.map(name => look_up("node", node_ids, name, place))
+  nodes = block.on.map(name => roster.find_node(name, place))
   if Set.of(nodes).size < nodes.size { fail Invalid { message: "{place} is on one node twice" } }
   nodes
 }
@@ -216,5 +200,62 @@ fn check_starting_room(nodes: [NodeSpec], blocks: [BlockSpec], placed_on: [List<
 
       free[node] = free[node].less(block.chunks)
     }
+  }
+}
+
+fn read_events(events: [EventEntry], ticks: Positive, roster: Roster) -> List<Incident> {
+  claim if succeeds { is_in_order(result) }
+
+  var incidents = List<Incident>()
+  for index, event in events {
+    place = "events[{index}]"
+    if event.at >= ticks {
+      fail Invalid { message: "{place} is at tick {event.at}, but the last is {ticks - 1}" }
+    }
+
+    action = event.to_action(roster, place)
+    for node in event.covered_nodes(roster, place) {
+      incidents.push(Incident { at: event.at, action, node })
+    }
+  }
+
+  incidents.sort_by(incident => incident.at)
+  incidents
+}
+
+fn EventEntry.to_action(self, roster: Roster, place: Str) -> Action {
+  if @capacity is not none and @action is not :resize {
+    fail Invalid { message: "{place} has a capacity, but isn't a resize" }
+  }
+
+  match @action {
+    :power_off => :power_off
+    :power_on => :power_on
+    :disconnect => :disconnect
+    :reconnect => :reconnect
+    :wipe => :wipe
+    :retire => :retire
+    :resize => @to_resize(roster, place)
+  }
+}
+
+// A resize needs a new capacity, and each node that it covers needs an old one.
+fn EventEntry.to_resize(self, roster: Roster, place: Str) -> Action {
+  capacity = @capacity else fail Invalid { message: "{place} must have a capacity" }
+  for id in @covered_nodes(roster, place) {
+    node = roster.nodes[id]
+    if node.capacity is :unlimited {
+      fail Invalid { message: "{place} resizes node {node.name}, whose capacity is unlimited" }
+    }
+  }
+
+  :resize(capacity)
+}
+
+fn EventEntry.covered_nodes(self, roster: Roster, place: Str) -> List<NodeId> {
+  match (@node, @rack) {
+    (some(name), none) => [roster.find_node(name, place)]
+    (none, some(name)) => roster.racks[look_up("rack", roster.rack_ids, name, place)]
+    else => fail Invalid { message: "{place} must name either a node or a rack" }
   }
 }

@@ -5,6 +5,7 @@ import ./layout { BlockSpec, room_left, total_size }
 import ./messages { Chunk, Orders, Report, Round, Transfer }
 import ./placement { BlockId, NodeId, Positive }
 import ./room { Room }
+import ./space { Space }
 
 pub type Node {
   pub readonly id: NodeId,
@@ -19,7 +20,7 @@ pub type Node {
 
   // These are in its memory.
   pub readonly transfers: Set<Transfer> = Set(),
-  pub readonly downloads: Map<BlockId, Download> = Map(),
+  pub readonly downloads: Map<BlockId, Download> = Map(),  // Its unfinished copies.
 
   // How many reports it had written when it was last wiped, or 0.
   pub readonly wiped_after: ProofOnly<Size> = proof_only(0),
@@ -48,7 +49,8 @@ pub spec fn Node.has_chunk(self, block: BlockId, index: Size) -> Bool {
   @downloads.get(block) is some(download) and download.received.has(index)
 }
 
-// Any other unfinished copy is canceled.
+// Whether its latest orders have it fetch a block that it lacks, from any source. An unfinished
+// copy is running if they do, and canceled if they don't.
 pub spec fn Node.is_told_to_fetch(self, block: BlockId) -> Bool {
   any transfer in @transfers.keys() {
     transfer.block == block and transfer.target == @id and not @blocks.has(block)
@@ -128,7 +130,7 @@ fn Node.is_waiting(self, transfer: Transfer) -> Bool {
   @is_fetching(transfer) and not @downloads.has(transfer.block)
 }
 
-fn Node.wanted(self) -> Set<BlockId> {
+fn Node.to_fetch(self) -> Set<BlockId> {
   claim every block: BlockId { result.has(block) == @is_told_to_fetch(block) }
 
   Set.of(
@@ -136,14 +138,13 @@ fn Node.wanted(self) -> Set<BlockId> {
   )
 }
 
-// What it would hold without its canceled copies.
-spec fn Node.used_for(self, wanted: Set<BlockId>) -> Int {
+// The size of its finished and running copies.
+spec fn Node.used_without_canceled(self, to_fetch: Set<BlockId>) -> Int {
   total_size(@specs.value, @blocks.keys())
-    + total_size(@specs.value, @downloads.keys().filter(block => wanted.has(block)))
+    + total_size(@specs.value, @downloads.keys().filter(block => to_fetch.has(block)))
 }
 
-// Begins each copy that fits, in the order they were started. The canceled copies are dropped only
-// if that makes one fit.
+// Begins each copy that it can make room for, in the order they were started.
 fn Node.begin_copies(edit self) {
   claim identical(self, Node { ..old self, downloads: @downloads })
   claim every block, download in @downloads {
@@ -155,22 +156,21 @@ fn Node.begin_copies(edit self) {
   }
 
   // A canceled copy never keeps another waiting, and no other kind is dropped.
-  spec ordered = (old self).wanted()
+  spec to_fetch = (old self).to_fetch()
   claim every transfer in @transfers.keys() {
     if @is_waiting(transfer) {
-      not @capacity.holds(@used_for(ordered) + total_size(@specs.value, [transfer.block]))
+      not @capacity.holds(
+        @used_without_canceled(to_fetch) + total_size(@specs.value, [transfer.block])
+      )
     }
   }
 
   claim every block, download in old @downloads {
-    if ordered.has(block) { identical(@downloads.get(block), some(download)) }
+    if to_fetch.has(block) { identical(@downloads.get(block), some(download)) }
   }
 
   if not @transfers.any(transfer => @is_waiting(transfer)) { return }
-  wanted = @wanted()
-  begun = @downloads.keys()
-  var free = room_left(@room, @specs.value, begun)
-  var free_if_dropped = room_left(@room, @specs.value, begun.filter(block => wanted.has(block)))
+  var space = Space.new(@room, @specs.value, @downloads.keys(), @to_fetch())
   transfers = @transfers.keys()
   for at, transfer in transfers {
     invariant every block, download in @downloads {
@@ -180,51 +180,26 @@ fn Node.begin_copies(edit self) {
     }
 
     invariant every block, download in old @downloads {
-      if wanted.has(block) { identical(@downloads.get(block), some(download)) }
+      if to_fetch.has(block) { identical(@downloads.get(block), some(download)) }
     }
 
-    invariant free.is_left_of(@room, total_size(@specs.value, @downloads.keys()))
-    invariant free_if_dropped.is_left_of(@capacity, @used_for(wanted))
-    invariant free.holds(0)
+    invariant space.free.is_left_of(@room, total_size(@specs.value, @downloads.keys()))
+    invariant space.free_without_canceled.is_left_of(@capacity, @used_without_canceled(to_fetch))
+    invariant space.free.holds(0)
     invariant every earlier in transfers[..at] {
       if @is_waiting(earlier) {
-        not free_if_dropped.holds(total_size(@specs.value, [earlier.block]))
+        not space.free_without_canceled.holds(total_size(@specs.value, [earlier.block]))
       }
     }
 
     chunks = @specs.value[transfer.block].chunks
-    if not @is_waiting(transfer) or not free_if_dropped.fits(chunks) { continue }
-    if not free.fits(chunks) {
-      drop_canceled(edit @downloads, wanted)
-      free = free_if_dropped
-    }
+    if not @is_waiting(transfer) or not space.make_room(edit @downloads, chunks) { continue }
 
     spec others = @downloads.keys()
     @downloads[transfer.block] = Download.new(transfer.chunks)
     prove @downloads.keys() == others + [transfer.block]
-    free = free.less(chunks)
-    free_if_dropped = free_if_dropped.less(chunks)
+    space.add_running_copy(chunks)
   }
-}
-
-fn drop_canceled(edit downloads: Map<BlockId, Download>, wanted: Set<BlockId>) {
-  claim downloads.keys() == (old downloads).keys().filter(block => wanted.has(block))
-  claim every block: BlockId {
-    identical(
-      downloads.get(block),
-      if wanted.has(block) { (old downloads).get(block) } else { none },
-    )
-  }
-
-  proof keys_of_wanted(downloads.entry_list(), wanted)
-  downloads.retain((block, _) => wanted.has(block))
-}
-
-proof fn keys_of_wanted(entries: [MapEntry<BlockId, Download>], wanted: Set<BlockId>) {
-  claim entries.filter(entry => wanted.has(entry.key)).map(entry => entry.key)
-    == entries.map(entry => entry.key).filter(block => wanted.has(block))
-
-  if entries.size > 0 { keys_of_wanted(entries[..entries.size - 1], wanted) }
 }
 
 // Called once a tick. Asks for one chunk of each copy that this node is fetching and has room for.
@@ -310,8 +285,7 @@ pub fn Node.wipe(edit self) {
   @downloads.clear()
 }
 
-// Returns false if its copies wouldn't fit. The canceled ones are dropped only if that makes the
-// rest fit.
+// Returns false if its finished and running copies wouldn't fit.
 pub fn Node.resize(edit self, chunks: Positive) -> Bool {
   spec unfinished = (old @downloads).keys()
   spec running = unfinished.filter(block => (old self).is_told_to_fetch(block))
@@ -336,13 +310,8 @@ pub fn Node.resize(edit self, chunks: Positive) -> Bool {
   }
 
   room = room_left(:limited(chunks), @specs.value, @blocks.keys())
-  begun = @downloads.keys()
-  wanted = @wanted()
-  if not room_left(room, @specs.value, begun.filter(block => wanted.has(block))).fits(0) {
-    return false
-  }
-
-  if not room_left(room, @specs.value, begun).fits(0) { drop_canceled(edit @downloads, wanted) }
+  var space = Space.new(room, @specs.value, @downloads.keys(), @to_fetch())
+  if not space.make_room(edit @downloads, 0) { return false }
   @capacity = :limited(chunks)
   @room = room
   true

@@ -3,11 +3,12 @@
 import ./layout { Layout, Tick }
 import ./messages { Orders, Report, Round, Transfer }
 import ./peer { Peer }
+import ./picture { Picture, is_talking }
 import ./placement { BlockId, NodeId, Positive, meets }
 import ./repair { Plan, can_run, can_start, is_most_urgent, is_whole }
 import ./survey { reported_copies, survey }
 import ./transfer_rules { is_full_size }
-import ./trim { Deletion, Trimmer, confirmed_elsewhere, has_surplus }
+import ./trim { Deletion, Trimmer, has_surplus, is_safe, staying_elsewhere }
 import ./trim_history { Trims, are_upheld, with_trims }
 
 pub type Decision =
@@ -84,16 +85,36 @@ pub fn Coordinator.retire(edit self, node: NodeId) { @peers[node].retire() }
 // `orders` has an item for each node.
 pub data Outcome { orders: List<Orders>, decisions: List<Decision> }
 
-spec fn Coordinator.who_is_quiet(self, now: Tick) -> [Bool] {
-  @peers.map(peer => now - peer.heard_at >= 4 * @report_every)
+// Whether there's such a node, and it isn't quiet. This goes by the reports, and not by a picture.
+spec fn Coordinator.has_heard_lately(self, node: Int, now: Tick) -> Bool {
+  0 <= node < @peers.size and now - @peers[node].heard_at < 4 * @report_every
 }
 
 pub spec fn can_lose(before: Coordinator, block: BlockId, node: NodeId, now: Tick) -> Bool {
   if block >= before.layout.blocks.size { return false }
   noticed = before.trimmer.noticed_in.get(block) else return false
   copies = reported_copies(before.layout, before.peers, block, before.peers.size)
-  is_quiet = before.who_is_quiet(now)
-  meets(confirmed_elsewhere(copies, node, noticed, is_quiet), before.layout.blocks[block].need)
+  confirmed = copies.filter(held => {
+    held.as_of >= noticed and before.has_heard_lately(held.site.node, now)
+  })
+
+  meets(staying_elsewhere(confirmed, node), before.layout.blocks[block].need)
+}
+
+// A deletion that's safe by the picture is safe by the reports that the picture was made from.
+proof fn safe_by_reports(before: Coordinator, known: Picture, deletion: Deletion, now: Tick) {
+  require is_safe(known, before.trimmer.noticed_in, deletion)
+  require known.blocks.size == before.layout.blocks.size
+  require every id, block in known.blocks {
+    block.need == before.layout.blocks[id].need
+      and block.copies == reported_copies(before.layout, before.peers, id, before.peers.size)
+  }
+
+  require every node: NodeId {
+    is_talking(known.hosts, node) == before.has_heard_lately(node, now)
+  }
+
+  claim can_lose(before, deletion.block, deletion.node, now)
 }
 
 // No report is forgotten, and no deletion that's outstanding.
@@ -118,10 +139,9 @@ pub fn Coordinator.run_round(edit self, now: Tick) -> Outcome {
   claim only_adds_deletions(old @peers, @peers, @round)
 
   // Each new repair is the most urgent that could start, and none that could start is left out.
-  spec known = survey(old @layout, old @peers)
-  spec quiet = (old self).who_is_quiet(now)
+  spec known = survey(old @layout, old @peers, now, old @report_every)
   claim every at, transfer in @transfers {
-    (old @transfers).has(transfer) or is_most_urgent(known, quiet, @transfers[..at], transfer)
+    (old @transfers).has(transfer) or is_most_urgent(known, @transfers[..at], transfer)
   }
 
   // No repair starts from or to a node that's quiet.
@@ -135,7 +155,7 @@ pub fn Coordinator.run_round(edit self, now: Tick) -> Outcome {
   claim every at, transfer in @transfers { can_run(known, @transfers[..at], transfer) }
 
   claim if (old @peers).all(peer => peer.standing is not :awaited) {
-    every repair: Transfer { not can_start(known, quiet, @transfers, repair) }
+    every repair: Transfer { not can_start(known, @transfers, repair) }
   }
 
   claim every node, orders in result.orders {
@@ -170,7 +190,7 @@ pub fn Coordinator.run_round(edit self, now: Tick) -> Outcome {
   claim every block, _ in old @latest_trims { @latest_trims.has(block) }
   claim every block, trim in @latest_trims {
     identical((old @latest_trims).get(block), some(trim))
-      or (identical(trim.peers, old @peers) and trim.is_quiet == quiet)
+      or (identical(trim.peers, old @peers) and trim.hosts == known.hosts)
   }
 
   // No two nodes are told to delete the same block, each relying on the other's copy.
@@ -181,18 +201,21 @@ pub fn Coordinator.run_round(edit self, now: Tick) -> Outcome {
   }
 
   @round += 1
-  var plan = Plan.new(survey(@layout, @peers)), decisions = List<Decision>()
-  is_quiet = @peers.map(peer => peer.is_quiet(now, @report_every))
-  prove is_quiet == quiet
+  var plan = Plan.new(survey(@layout, @peers, now, @report_every)), decisions = List<Decision>()
 
   // Until every node is accounted for, a block may only seem to be short of copies.
   is_ready = @peers.all(peer => peer.standing is not :awaited)
-  if is_ready { schedule(edit plan, @transfers, is_quiet, edit decisions) }
+  if is_ready { schedule(edit plan, @transfers, edit decisions) }
   @transfers = plan.transfers
 
-  deletions = @trimmer.decide(plan.known, plan.free_room, @round, is_quiet)
-  @latest_trims =
-    proof_only(with_trims(@latest_trims, deletions, (old @trimmer).noticed_in, is_quiet, @peers))
+  deletions = @trimmer.decide(plan.known, plan.free_room, @round)
+  prove every deletion in deletions { can_lose(old self, deletion.block, deletion.node, now) } by {
+    safe_by_reports(old self, plan.known, deletion, now)
+  }
+
+  @latest_trims = proof_only(
+    with_trims(@latest_trims, deletions, (old @trimmer).noticed_in, plan.known.hosts, @peers)
+  )
   expect_deletions(edit @peers, deletions, @round)
   for deletion in deletions { decisions.push(:trimmed(deletion)) }
 
@@ -228,20 +251,15 @@ fn expect_deletions(edit peers: [Peer], deletions: [Deletion], round: Round) {
 }
 
 // A transfer that's under way and still useful is never interrupted for a more urgent one.
-fn schedule(
-  edit plan: Plan,
-  under_way: [Transfer],
-  is_quiet: [Bool],
-  edit decisions: List<Decision>,
-) {
+fn schedule(edit plan: Plan, under_way: [Transfer], edit decisions: List<Decision>) {
   proved require plan.transfers.is_empty()
   proved require every transfer in under_way { is_whole(plan.known, transfer) }
   claim plan.known == (old plan).known
-  claim every repair: Transfer { not can_start(plan.known, is_quiet, plan.transfers, repair) }
+  claim every repair: Transfer { not can_start(plan.known, plan.transfers, repair) }
   claim every at, transfer in plan.transfers { can_run(plan.known, plan.transfers[..at], transfer) }
 
   claim every at, transfer in plan.transfers {
-    under_way.has(transfer) or is_most_urgent(plan.known, is_quiet, plan.transfers[..at], transfer)
+    under_way.has(transfer) or is_most_urgent(plan.known, plan.transfers[..at], transfer)
   }
 
   for transfer in under_way {
@@ -254,7 +272,7 @@ fn schedule(
   }
 
   carried = plan.transfers.size
-  plan.fill(is_quiet)
+  plan.fill()
   for transfer in plan.transfers[carried..] {
     decisions.push(:started(transfer, plan.known.blocks[transfer.block].copies.size))
   }

@@ -3,14 +3,21 @@ import ./messages { Round }
 import ./placement { Need, NodeId, Positive, RackId, Site }
 import ./room { Room }
 
-// A node is missing when no new report has come from it for too long.
+// When no new report comes from a node, it's quiet after four times `report_every` ticks, and it's
+// missing, and so not present, after `missing_after`.
 pub data Host {
   rack: RackId,
   transfer_limit: Positive,
   is_present: Bool,
+  is_quiet: Bool,
   is_retiring: Bool,
   stored: Size,  // How many blocks it last reported.
   room: Room,    // What those leave of its reported capacity, even if some are being deleted.
+}
+
+// Whether there's such a node, and it isn't quiet.
+pub spec fn is_talking(hosts: [Host], node: NodeId) -> Bool {
+  node < hosts.size and not hosts[node].is_quiet
 }
 
 // A finished copy on a node that's present.

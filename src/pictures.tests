@@ -7,6 +7,7 @@ pub fn in_racks(racks: [RackId], transfer_limit: Positive = 1) -> Picture {
     rack,
     transfer_limit,
     is_present: true,
+    is_quiet: false,
     is_retiring: false,
     stored: 0,
     room: :unlimited,

@@ -1,7 +1,7 @@
 // Decides which copies are made in a round.
 import ./messages { Transfer }
 import ./openings { Opening, Openings }
-import ./picture { Picture }
+import ./picture { Picture, is_talking }
 import ./placement { BlockId, NodeId, Site, distinct_racks, meets, rack_count }
 import ./room { Room }
 
@@ -66,17 +66,11 @@ pub spec fn can_run(known: Picture, running: [Transfer], repair: Transfer) -> Bo
 }
 
 // A quiet node may be long dead, so nothing new is asked of it. But on a lossy network it's often
-// well, and a transfer that was stopped for that might never finish. `is_quiet` has an item for
-// each node.
-pub spec fn can_start(
-  known: Picture,
-  is_quiet: [Bool],
-  running: [Transfer],
-  repair: Transfer,
-) -> Bool {
+// well, and a transfer that was stopped for that might never finish.
+pub spec fn can_start(known: Picture, running: [Transfer], repair: Transfer) -> Bool {
   can_run(known, running, repair)
-    and is_quiet.get(repair.source) == false
-    and is_quiet.get(repair.target) == false
+    and is_talking(known.hosts, repair.source)
+    and is_talking(known.hosts, repair.target)
 }
 
 pub spec fn is_whole(known: Picture, transfer: Transfer) -> Bool {
@@ -175,17 +169,17 @@ pub fn Plan.carry_over(edit self, transfer: Transfer) -> Bool {
 }
 
 // The least busy holder.
-fn Plan.best_source(self, block: BlockId, is_quiet: [Bool]) -> NodeId? {
+fn Plan.best_source(self, block: BlockId) -> NodeId? {
   claim if result is some(node) {
-    is_source(@known, @transfers, block, node) and is_quiet.get(node) == false
+    is_source(@known, @transfers, block, node) and is_talking(@known.hosts, node)
   } else {
     every node: NodeId {
-      not (is_source(@known, @transfers, block, node) and is_quiet.get(node) == false)
+      not (is_source(@known, @transfers, block, node) and is_talking(@known.hosts, node))
     }
   }
 
   sources = @known.blocks[block].copies.filter(held => {
-    @is_free(held.site.node) and not is_quiet[held.site.node]
+    @is_free(held.site.node) and not @known.hosts[held.site.node].is_quiet
   })
 
   (try sources.min_by(held => @busy[held.site.node])).site.node
@@ -193,12 +187,12 @@ fn Plan.best_source(self, block: BlockId, is_quiet: [Bool]) -> NodeId? {
 
 // A node in a new rack if there's one, then the one with the most free room, and then the one with
 // the fewest blocks. This looks at every node.
-fn Plan.best_target(self, block: BlockId, is_quiet: [Bool]) -> NodeId? {
+fn Plan.best_target(self, block: BlockId) -> NodeId? {
   claim if result is some(node) {
-    is_target(@known, @transfers, block, node) and is_quiet.get(node) == false
+    is_target(@known, @transfers, block, node) and is_talking(@known.hosts, node)
   } else {
     every node: NodeId {
-      not (is_target(@known, @transfers, block, node) and is_quiet.get(node) == false)
+      not (is_target(@known, @transfers, block, node) and is_talking(@known.hosts, node))
     }
   }
 
@@ -208,11 +202,11 @@ fn Plan.best_target(self, block: BlockId, is_quiet: [Bool]) -> NodeId? {
     invariant every other: NodeId {
       targets.has(other)
         == (other < node
-          and is_quiet.get(other) == false
+          and is_talking(@known.hosts, other)
           and is_target(@known, @transfers, block, other))
     }
 
-    if not is_quiet[node] and @would_help(block, expected, node) { targets.push(node) }
+    if not @known.hosts[node].is_quiet and @would_help(block, expected, node) { targets.push(node) }
   }
 
   try targets.min_by(node => {
@@ -231,24 +225,19 @@ spec fn has_target(known: Picture, openings: Openings, repair: Transfer) -> Bool
 
 // Openings may be out of date, and have nodes that have since become busy or full, but they leave
 // out none that a repair could go to.
-spec fn cover_all_targets(
-  known: Picture,
-  is_quiet: [Bool],
-  running: [Transfer],
-  openings: Openings,
-) -> Bool {
+spec fn cover_all_targets(known: Picture, running: [Transfer], openings: Openings) -> Bool {
   every repair: Transfer {
-    if can_start(known, is_quiet, running, repair) { has_target(known, openings, repair) }
+    if can_start(known, running, repair) { has_target(known, openings, repair) }
   }
 }
 
-fn Plan.openings(self, is_quiet: [Bool]) -> Openings {
-  claim cover_all_targets(@known, is_quiet, @transfers, result)
+fn Plan.openings(self) -> Openings {
+  claim cover_all_targets(@known, @transfers, result)
 
   var openings = List<Opening>()
   for node, host in @known.hosts {
     invariant every repair: Transfer {
-      if repair.target < node and can_start(@known, is_quiet, @transfers, repair) {
+      if repair.target < node and can_start(@known, @transfers, repair) {
         openings.has(Opening {
           site: destination(@known, repair.target),
           room: @free_room[repair.target],
@@ -256,7 +245,7 @@ fn Plan.openings(self, is_quiet: [Bool]) -> Openings {
       }
     }
 
-    if is_quiet[node] or not @is_open(node) { continue }
+    if host.is_quiet or not @is_open(node) { continue }
     openings.push(Opening { site: Site { node, rack: host.rack }, room: @free_room[node] })
   }
 
@@ -343,14 +332,9 @@ spec fn are_accurate(known: Picture, turns: [Turn]) -> Bool {
   }
 }
 
-spec fn cover_all_repairs(
-  known: Picture,
-  is_quiet: [Bool],
-  running: [Transfer],
-  turns: [Turn],
-) -> Bool {
+spec fn cover_all_repairs(known: Picture, running: [Transfer], turns: [Turn]) -> Bool {
   every repair: Transfer {
-    if can_start(known, is_quiet, running, repair) {
+    if can_start(known, running, repair) {
       any turn in turns { turn.block == repair.block }
     }
   }
@@ -358,72 +342,58 @@ spec fn cover_all_repairs(
 
 // Among repairs that can start, this one's block has the fewest known copies. If any of those with
 // as few is short of copies or racks, so is this one.
-pub spec fn is_most_urgent(
-  known: Picture,
-  is_quiet: [Bool],
-  running: [Transfer],
-  repair: Transfer,
-) -> Bool {
-  can_start(known, is_quiet, running, repair) and every other: Transfer {
-    if can_start(known, is_quiet, running, other) {
-      not is_more_urgent(known, other.block, repair.block)
-    }
+pub spec fn is_most_urgent(known: Picture, running: [Transfer], repair: Transfer) -> Bool {
+  can_start(known, running, repair) and every other: Transfer {
+    if can_start(known, running, other) { not is_more_urgent(known, other.block, repair.block) }
   }
 }
 
 // Starts repairs, the most urgent first, until no more can start.
-pub fn Plan.fill(edit self, is_quiet: [Bool]) {
+pub fn Plan.fill(edit self) {
   claim @known == old @known and (old @transfers).is_prefix_of(@transfers)
   claim every at in (old @transfers).size..@transfers.size {
-    is_most_urgent(@known, is_quiet, @transfers[..at], @transfers[at])
+    is_most_urgent(@known, @transfers[..at], @transfers[at])
   }
 
-  claim every repair: Transfer { not can_start(@known, is_quiet, @transfers, repair) }
+  claim every repair: Transfer { not can_start(@known, @transfers, repair) }
 
-  var openings = @openings(is_quiet)
+  var openings = @openings()
   var queue = Heap.of(@turns(openings), goes_before)
   loop {
     invariant is_heap(queue.items(), goes_before) and are_accurate(@known, queue.items())
-    invariant cover_all_repairs(@known, is_quiet, @transfers, queue.items())
-    invariant cover_all_targets(@known, is_quiet, @transfers, openings)
+    invariant cover_all_repairs(@known, @transfers, queue.items())
+    invariant cover_all_targets(@known, @transfers, openings)
 
     // Each repair that's been added so far was the most urgent at its turn.
     invariant every at in (old @transfers).size..@transfers.size {
-      is_most_urgent(@known, is_quiet, @transfers[..at], @transfers[at])
+      is_most_urgent(@known, @transfers[..at], @transfers[at])
     }
 
     turn = queue.pop(goes_before) else return
 
     // A block that can't start now can't later in this round, so it leaves the queue.
     block = turn.block
-    source = @best_source(block, is_quiet) else continue
+    source = @best_source(block) else continue
     if not @has_opening(block, openings) { continue }
-    target = @best_target(block, is_quiet) else {
+    target = @best_target(block) else {
       // A repair has used up that opening. With new ones, no other block searches in vain before
       // another repair starts.
-      openings = @openings(is_quiet)
+      openings = @openings()
       continue
     }
 
     repair = Transfer { block, chunks: @known.blocks[block].chunks, source, target }
 
     // Every block that could start is in the queue, and this one was the most urgent there.
-    prove is_most_urgent(@known, is_quiet, @transfers, repair)
-    proof starting_enables_nothing(@known, is_quiet, @transfers, repair)
+    prove is_most_urgent(@known, @transfers, repair)
+    proof starting_enables_nothing(@known, @transfers, repair)
     @add(repair)
     queue.push(Turn { ..turn, under_way: turn.under_way + 1 }, goes_before)
   }
 }
 
-proof fn starting_enables_nothing(
-  known: Picture,
-  is_quiet: [Bool],
-  running: [Transfer],
-  started: Transfer,
-) {
+proof fn starting_enables_nothing(known: Picture, running: [Transfer], started: Transfer) {
   claim every repair: Transfer {
-    if can_start(known, is_quiet, running + [started], repair) {
-      can_start(known, is_quiet, running, repair)
-    }
+    if can_start(known, running + [started], repair) { can_start(known, running, repair) }
   }
 }

@@ -1,17 +1,13 @@
 import ./pictures { add_block, in_racks }
 
 // Returns each transfer as (block, source, target).
-fn planned(
-  known: Picture,
-  running: [(Int, Int, Int)] = [],
-  quiet: [NodeId] = [],
-) -> List<(Int, Int, Int)> {
+fn planned(known: Picture, running: [(Int, Int, Int)] = []) -> List<(Int, Int, Int)> {
   var plan = Plan.new(known)
   for (block, source, target) in running {
     _ = plan.carry_over(Transfer { block, chunks: known.blocks[block].chunks, source, target })
   }
 
-  plan.fill(List.filled_by(known.hosts.size, node => quiet.has(node)))
+  plan.fill()
   plan.transfers.map(each => (Int(each.block), Int(each.source), Int(each.target)))
 }
 
@@ -139,8 +135,9 @@ test "transfers under way get room first and in order, and one that no longer fi
 
 test "a block that only a quiet node would do for waits, and holds up no other" {
   var known = in_racks([0, 0, 0, 1], transfer_limit: 9)
+  known.hosts[3].is_quiet = true
   add_block(edit known, [3], 2, 2)
   add_block(edit known, [0, 1], 2, 2)
   add_block(edit known, [0, 3], 3, 2)
-  expect planned(known, quiet: [3]) == [(2, 0, 1)]
+  expect planned(known) == [(2, 0, 1)]
 }

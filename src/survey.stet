@@ -1,9 +1,9 @@
-// Turns the nodes' reports into a list of each block's known copies. This is worked out afresh in
-// every round, so there's no index that could disagree with the reports.
-import ./layout { Layout, room_left, total_size }
+// Turns the nodes' reports into a picture of each node and of each block's known copies. This is
+// worked out afresh in every round, so there's no index that could disagree with the reports.
+import ./layout { Layout, Tick, room_left, total_size }
 import ./peer { Peer }
 import ./picture { Block, Host, KnownCopy, Picture, are_on_different_nodes }
-import ./placement { BlockId, Site }
+import ./placement { BlockId, Positive, Site }
 
 // One copy for each of the first `count` nodes that's present, has reported the block, and isn't
 // deleting it.
@@ -38,7 +38,7 @@ pub spec fn reported_copies(
   earlier + [KnownCopy { site, is_retiring: peer.is_retiring, as_of: peer.obeyed }]
 }
 
-pub fn survey(layout: Layout, peers: [Peer]) -> Picture {
+pub fn survey(layout: Layout, peers: [Peer], now: Tick, report_every: Positive) -> Picture {
   require peers.size == layout.nodes.size
   claim result.blocks.size == layout.blocks.size and result.hosts.size == layout.nodes.size
   claim every id, block in result.blocks {
@@ -51,6 +51,7 @@ pub fn survey(layout: Layout, peers: [Peer]) -> Picture {
     host.transfer_limit == layout.nodes[node].transfer_limit
       and host.rack == layout.nodes[node].rack
       and host.is_present == (peers[node].standing is :present)
+      and host.is_quiet == (now - peers[node].heard_at >= 4 * report_every)
       and host.is_retiring == peers[node].is_retiring
       and host.room.is_left_of(
         peers[node].capacity,
@@ -79,6 +80,7 @@ pub fn survey(layout: Layout, peers: [Peer]) -> Picture {
     rack: layout.nodes[node].rack,
     transfer_limit: layout.nodes[node].transfer_limit,
     is_present: peers[node].standing is :present,
+    is_quiet: peers[node].is_quiet(now, report_every),
     is_retiring: peers[node].is_retiring,
     stored: peers[node].blocks.size,
     room: room_left(peers[node].capacity, layout.blocks, peers[node].blocks.keys()),

@@ -18,7 +18,8 @@ fn holders(peers: [Peer]) -> List<List<NodeId>> {
     }),
   }
 
-  survey(layout, peers).blocks.map(block => block.copies.map(held => held.site.node))
+  survey(layout, peers, now: 0, report_every: 5).blocks
+    .map(block => block.copies.map(held => held.site.node))
 }
 
 test "each node's newest report says what it holds" {
@@ -43,7 +44,7 @@ fn room_of(peer: Peer) -> Room {
     }),
   }
 
-  survey(layout, [peer]).hosts[0].room
+  survey(layout, [peer], now: 0, report_every: 5).hosts[0].room
 }
 
 test "a deletion frees room only once it's reported" {

@@ -4,7 +4,7 @@
 // is deleted once the ones that will remain have been reported again. A node's word lapses when
 // it goes quiet, which may be long before it's missing.
 import ./messages { Round }
-import ./picture { Block, KnownCopy, Picture, are_on_different_nodes }
+import ./picture { Block, Host, KnownCopy, Picture, are_on_different_nodes, is_talking }
 import ./placement {
   BlockId, Need, NodeId, RackId, Site, distinct_racks, meets, racks_apart, racks_within,
 }
@@ -12,9 +12,8 @@ import ./room { Room }
 
 pub data Deletion { block: BlockId, node: NodeId }
 
-// `is_quiet` has an item for each node.
-spec fn is_confirmed(held: KnownCopy, since: Round, is_quiet: [Bool]) -> Bool {
-  held.as_of >= since and is_quiet.get(held.site.node) == false
+spec fn is_confirmed(held: KnownCopy, since: Round, hosts: [Host]) -> Bool {
+  held.as_of >= since and is_talking(hosts, held.site.node)
 }
 
 // The copies that would remain: on other nodes that aren't retiring.
@@ -27,13 +26,13 @@ pub spec fn confirmed_elsewhere(
   copies: [KnownCopy],
   node: NodeId,
   since: Round,
-  is_quiet: [Bool],
+  hosts: [Host],
 ) -> [Site] {
   claim every site in result {
     any held in copies { held.site == site }
   }
 
-  staying_elsewhere(copies.filter(held => is_confirmed(held, since, is_quiet)), node)
+  staying_elsewhere(copies.filter(held => is_confirmed(held, since, hosts)), node)
 }
 
 fn can_spare(copies: [KnownCopy], node: NodeId, need: Need) -> Bool {
@@ -43,13 +42,14 @@ fn can_spare(copies: [KnownCopy], node: NodeId, need: Need) -> Bool {
   need.is_met_by(others.map(held => held.site))
 }
 
-fn can_trim(block: Block, node: NodeId, since: Round, is_quiet: [Bool]) -> Bool {
-  claim result == meets(confirmed_elsewhere(block.copies, node, since, is_quiet), block.need)
-  claim if every held in block.copies { is_confirmed(held, since, is_quiet) } {
+fn can_trim(block: Block, node: NodeId, since: Round, hosts: [Host]) -> Bool {
+  claim result == meets(confirmed_elsewhere(block.copies, node, since, hosts), block.need)
+  claim if every held in block.copies { is_confirmed(held, since, hosts) } {
     result == meets(staying_elsewhere(block.copies, node), block.need)
   }
 
-  confirmed = block.copies.filter(held => held.as_of >= since and not is_quiet[held.site.node])
+  confirmed =
+    block.copies.filter(held => held.as_of >= since and not hosts[held.site.node].is_quiet)
   can_spare(confirmed, node, block.need)
 }
 
@@ -71,15 +71,39 @@ fn copies_by_rack(copies: [KnownCopy]) -> Map<RackId, Int> {
   crowds
 }
 
-// Picks a copy that the block could do without, if all of its known copies turn out to be there. It
-// prefers a retiring node, then the block's most crowded rack, then the node with the least free
-// room, and then the one with the most blocks.
+// The copy with the highest rank goes: one on a retiring node, then one in the block's most crowded
+// rack, then the one with the least free room, and then the one on the node with the most blocks.
+spec fn rank(
+  known: Picture,
+  free_room: [Room],
+  block: Block,
+  held: KnownCopy,
+) -> (Bool, Int, (Bool, Int), Int) {
+  node = held.site.node
+  tightness = if free_room.get(node) is some(:limited(free)) { (true, -free) } else { (false, 0) }
+  stored = if node < known.hosts.size { known.hosts[node].stored } else { 0 }
+  (held.is_retiring, crowd(block.copies, held.site.rack), tightness, stored)
+}
+
+// Among equals, the first goes. So just one copy is the first choice, whichever nodes are quiet.
+spec fn is_first_choice(known: Picture, free_room: [Room], block: Block, node: NodeId) -> Bool {
+  any at, held in block.copies {
+    best = rank(known, free_room, block, held)
+    held.site.node == node and every other_at, other in block.copies {
+      its_rank = rank(known, free_room, block, other)
+      if other_at < at { its_rank < best } else { its_rank <= best }
+    }
+  }
+}
+
+// Picks a copy that the block could do without, if all of its known copies turn out to be there.
 fn surplus_copy(known: Picture, free_room: [Room], block: Block) -> NodeId? {
   proved require are_on_different_nodes(block.copies)
   claim if result is some(node) {
     block.is_on(node) and meets(staying_elsewhere(block.copies, node), block.need)
   }
 
+  claim if result is some(node) { is_first_choice(known, free_room, block, node) }
   claim (result is not none) == has_surplus(block)
 
   if block.copies.size <= block.need.copies { return none }
@@ -154,16 +178,11 @@ pub type Trimmer { pub readonly noticed_in: Map<BlockId, Round> = Map() }
 
 pub fn Trimmer.new() -> Trimmer { Trimmer {} }
 
-pub spec fn is_safe(
-  known: Picture,
-  noticed_in: Map<BlockId, Round>,
-  deletion: Deletion,
-  is_quiet: [Bool],
-) -> Bool {
+pub spec fn is_safe(known: Picture, noticed_in: Map<BlockId, Round>, deletion: Deletion) -> Bool {
   if deletion.block >= known.blocks.size { return false }
   block = known.blocks[deletion.block]
   since = noticed_in.get(deletion.block) else return false
-  meets(confirmed_elsewhere(block.copies, deletion.node, since, is_quiet), block.need)
+  meets(confirmed_elsewhere(block.copies, deletion.node, since, known.hosts), block.need)
 }
 
 // A block loses at most one copy in a round, and a further surplus has to be confirmed afresh.
@@ -173,10 +192,9 @@ pub fn Trimmer.decide(
   known: Picture,
   free_room: [Room],
   round: Round,
-  is_quiet: [Bool],
 ) -> List<Deletion> {
   proved require every block in known.blocks { are_on_different_nodes(block.copies) }
-  claim every deletion in result { is_safe(known, old @noticed_in, deletion, is_quiet) }
+  claim every deletion in result { is_safe(known, old @noticed_in, deletion) }
   claim every a in result {
     every b in result { a.block != b.block or a.node == b.node }
   }
@@ -198,7 +216,7 @@ pub fn Trimmer.decide(
 
   claim every id, block in known.blocks {
     if @noticed_in.has(id) and (old @noticed_in).get(id) is some(since) {
-      any held in block.copies { not is_confirmed(held, since, is_quiet) }
+      any held in block.copies { not is_confirmed(held, since, known.hosts) }
     }
   }
 
@@ -209,27 +227,27 @@ pub fn Trimmer.decide(
 
   claim every id, block in known.blocks {
     if @noticed_in.has(id) and surplus_copy(known, free_room, block) is some(node) {
-      not is_safe(known, old @noticed_in, Deletion { block: id, node }, is_quiet)
+      not is_safe(known, old @noticed_in, Deletion { block: id, node })
     }
   }
 
   var deletions = List<Deletion>(), waiting = Map<BlockId, Round>()
   for id, block in known.blocks {
     invariant every deletion in deletions {
-      deletion.block < id and is_safe(known, @noticed_in, deletion, is_quiet)
+      deletion.block < id and is_safe(known, @noticed_in, deletion)
     }
 
     invariant every earlier, _ in waiting {
       earlier < id
         and if surplus_copy(known, free_room, known.blocks[earlier]) is some(node) {
-          not is_safe(known, @noticed_in, Deletion { block: earlier, node }, is_quiet)
+          not is_safe(known, @noticed_in, Deletion { block: earlier, node })
         }
     }
 
     node = surplus_copy(known, free_room, block) else continue
     match @noticed_in.get(id) {
       none => waiting[id] = round
-      some(since) if can_trim(block, node, since, is_quiet) => {
+      some(since) if can_trim(block, node, since, known.hosts) => {
         deletions.push(Deletion { block: id, node })
       }
       some(since) => waiting[id] = since

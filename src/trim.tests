@@ -2,14 +2,13 @@ import random
 import ./pictures { add_block, in_racks }
 import ./placement { RackId }
 
-const none_quiet = [false; 4]
 const no_limits = [Room.unlimited; 4]
 
 // Returns the nodes that lose a copy, when every copy is confirmed after the surplus is noticed.
 fn trimmed(known: Picture, free_room: [Room] = no_limits) -> List<NodeId> {
   var trimmer = Trimmer.new()
-  expect trimmer.decide(known, free_room, 1, none_quiet).is_empty()
-  trimmer.decide(known, free_room, 2, none_quiet).map(deletion => deletion.node)
+  expect trimmer.decide(known, free_room, 1).is_empty()
+  trimmer.decide(known, free_room, 2).map(deletion => deletion.node)
 }
 
 test "a copy goes from the most crowded rack, and there from the fullest node" {
@@ -58,15 +57,15 @@ test "a retiring node's copy goes first, but only when the others are enough" {
 test "a trim waits until the remaining copies have been reported again" {
   var known = in_racks([0, 1, 2]), trimmer = Trimmer.new()
   add_block(edit known, [0, 1, 2], 2, 2)
-  expect trimmer.decide(known, no_limits, 5, none_quiet).is_empty()
+  expect trimmer.decide(known, no_limits, 5).is_empty()
 
   known.blocks[0].copies[0].as_of = 5
   known.blocks[0].copies[1].as_of = 5
   known.blocks[0].copies[2].as_of = 4
-  expect trimmer.decide(known, no_limits, 6, none_quiet).is_empty()
+  expect trimmer.decide(known, no_limits, 6).is_empty()
 
   known.blocks[0].copies[2].as_of = 5
-  expect trimmer.decide(known, no_limits, 7, none_quiet) == [Deletion { block: 0, node: 0 }]
+  expect trimmer.decide(known, no_limits, 7) == [Deletion { block: 0, node: 0 }]
 }
 
 test "a surplus that comes back has to be confirmed again" {
@@ -74,17 +73,21 @@ test "a surplus that comes back has to be confirmed again" {
   add_block(edit surplus, [0, 1], 1, 1)
   add_block(edit exact, [0], 1, 1)
   for at, known in [surplus, exact, surplus, surplus] {
-    expect trimmer.decide(known, no_limits, at + 1, none_quiet).is_empty()
+    expect trimmer.decide(known, no_limits, at + 1).is_empty()
   }
 }
 
 test "a quiet node's copy doesn't go toward the racks that a trim must leave" {
   var known = in_racks([0, 0, 0, 1]), trimmer = Trimmer.new()
   add_block(edit known, [0, 1, 2, 3], 2, 2)
-  expect trimmer.decide(known, no_limits, 1, none_quiet).is_empty()
-  expect trimmer.decide(known, no_limits, 2, [false, false, false, true]).is_empty()
-  expect trimmer.decide(known, no_limits, 3, [false, true, false, false])
-    == [Deletion { block: 0, node: 0 }]
+  expect trimmer.decide(known, no_limits, 1).is_empty()
+
+  known.hosts[3].is_quiet = true
+  expect trimmer.decide(known, no_limits, 2).is_empty()
+
+  known.hosts[3].is_quiet = false
+  known.hosts[1].is_quiet = true
+  expect trimmer.decide(known, no_limits, 3) == [Deletion { block: 0, node: 0 }]
 }
 
 // NOTES.md's rule, worked out for each copy in turn. Among equals, the first goes.
@@ -114,6 +117,7 @@ test "the copy that goes is the first choice of those that can be spared" (seed:
   for edit host in known.hosts {
     host.is_retiring = rng.below(nodes) < retiring
     host.stored = rng.below(3)
+    host.is_quiet = rng.below(3) == 0
   }
 
   copies = rng.between(1, nodes)

@@ -3,22 +3,18 @@
 import ./layout { Layout }
 import ./messages { Round }
 import ./peer { Peer }
+import ./picture { Host }
 import ./placement { BlockId, NodeId, Site, meets }
 import ./survey { reported_copies }
 import ./trim { Deletion, confirmed_elsewhere }
 
 // The node that was told to delete its copy, and what the coordinator knew just before that.
-pub data Trim { node: NodeId, noticed: Round, is_quiet: List<Bool>, peers: List<Peer> }
+pub data Trim { node: NodeId, noticed: Round, hosts: List<Host>, peers: List<Peer> }
 
 pub type Trims = SpecMap<BlockId, Trim>
 
 pub spec fn Trim.confirmed(self, layout: Layout, block: BlockId) -> [Site] {
-  confirmed_elsewhere(
-    reported_copies(layout, @peers, block, @peers.size),
-    @node,
-    @noticed,
-    @is_quiet,
-  )
+  confirmed_elsewhere(reported_copies(layout, @peers, block, @peers.size), @node, @noticed, @hosts)
 }
 
 // Each trim left enough copies, and none of those is being deleted. Nor is any untrimmed block.
@@ -43,7 +39,7 @@ pub spec fn with_trims(
   trims: Trims,
   deletions: [Deletion],
   noticed_in: Map<BlockId, Round>,
-  is_quiet: [Bool],
+  hosts: [Host],
   peers: [Peer],
 ) -> Trims {
   claim every block: BlockId {
@@ -54,7 +50,7 @@ pub spec fn with_trims(
     if any deletion in deletions { deletion.block == block } {
       deletions.has(Deletion { block, node: trim.node })
         and trim.noticed == (noticed_in.get(block) else 0)
-        and trim.is_quiet == is_quiet
+        and trim.hosts == hosts
         and identical(trim.peers, peers)
     } else {
       identical(trims[block], trim)
@@ -62,7 +58,7 @@ pub spec fn with_trims(
   }
 
   last = deletions.last() else return trims
-  trim = Trim { node: last.node, noticed: noticed_in.get(last.block) else 0, is_quiet, peers }
-  with_trims(trims, deletions[..deletions.size - 1], noticed_in, is_quiet, peers)
+  trim = Trim { node: last.node, noticed: noticed_in.get(last.block) else 0, hosts, peers }
+  with_trims(trims, deletions[..deletions.size - 1], noticed_in, hosts, peers)
     .with_entry(last.block, trim)
 }

@@ -5,7 +5,8 @@ import ./messages { Orders, Report, Round, Transfer }
 import ./peer { Peer }
 import ./picture { Picture, is_talking }
 import ./placement { BlockId, NodeId, Positive, meets }
-import ./repair { Plan, can_run, can_start, is_most_urgent, is_whole }
+import ./repair { Plan }
+import ./repair_rules { can_run, can_start, is_most_urgent, is_whole }
 import ./survey { reported_copies, survey }
 import ./transfer_rules { is_full_size }
 import ./trim { Deletion, Trimmer, has_surplus, is_safe, staying_elsewhere }

@@ -2,80 +2,12 @@
 import ./messages { Transfer }
 import ./openings { Opening, Openings }
 import ./picture { Picture, is_talking }
-import ./placement { BlockId, NodeId, Site, distinct_racks, meets, rack_count }
+import ./placement { BlockId, NodeId, Site, rack_count }
+import ./repair_rules {
+  can_run, can_start, destination, destinations, expected_sites, has_enough, has_slot, inflow,
+  is_most_urgent, is_source, is_target, is_whole, known_copies, load, starting_enables_nothing,
+}
 import ./room { Room }
-
-pub spec fn load(transfers: [Transfer], node: Int) -> Int {
-  transfers.count(transfer => transfer.source == node or transfer.target == node)
-}
-
-spec fn has_slot(known: Picture, running: [Transfer], node: NodeId) -> Bool {
-  node < known.hosts.size and load(running, node) < known.hosts[node].transfer_limit
-}
-
-pub spec fn inflow(transfers: [Transfer], node: Int) -> Int {
-  transfers.sum(transfer => if transfer.target == node { transfer.chunks } else { 0 })
-}
-
-spec fn holds(known: Picture, block: BlockId, node: NodeId) -> Bool {
-  block < known.blocks.size and known.blocks[block].copies.any(held => held.site.node == node)
-}
-
-spec fn destination(known: Picture, node: NodeId) -> Site {
-  Site { node, rack: if node < known.hosts.size { known.hosts[node].rack } else { 0 } }
-}
-
-spec fn destinations(known: Picture, running: [Transfer], block: Int) -> [Site] {
-  running
-    .filter(transfer => transfer.block == block)
-    .map(transfer => destination(known, transfer.target))
-}
-
-// Where the block will be if its transfers finish. This only keeps a repair from being ordered
-// twice. An unfinished copy has no say in how urgent a block is, or in trimming.
-spec fn expected_sites(known: Picture, running: [Transfer], block: BlockId) -> [Site] {
-  if block >= known.blocks.size { return [] }
-  known.blocks[block].copies.filter(held => not held.is_retiring).map(held => held.site)
-    + destinations(known, running, block)
-}
-
-spec fn is_source(known: Picture, running: [Transfer], block: BlockId, node: NodeId) -> Bool {
-  holds(known, block, node) and has_slot(known, running, node)
-}
-
-spec fn is_target(known: Picture, running: [Transfer], block: BlockId, node: NodeId) -> Bool {
-  if block >= known.blocks.size or not has_slot(known, running, node) { return false }
-  host = known.hosts[node]
-  need = known.blocks[block].need
-  sites = expected_sites(known, running, block)
-  adds_a_copy = sites.size < need.copies
-  adds_a_rack = distinct_racks(sites) < need.racks and not sites.any(site => site.rack == host.rack)
-  host.is_present
-    and not host.is_retiring
-    and host.room.holds(inflow(running, node) + known.blocks[block].chunks)
-    and not holds(known, block, node)
-    and not sites.any(site => site.node == node)
-    and (adds_a_copy or adds_a_rack)
-}
-
-// A repair can run if a node with a known copy has a slot for another transfer, and so does one
-// that's present and staying, where a copy would fit and give the block something that it lacks.
-pub spec fn can_run(known: Picture, running: [Transfer], repair: Transfer) -> Bool {
-  is_source(known, running, repair.block, repair.source)
-    and is_target(known, running, repair.block, repair.target)
-}
-
-// A quiet node may be long dead, so nothing new is asked of it. But on a lossy network it's often
-// well, and a transfer that was stopped for that might never finish.
-pub spec fn can_start(known: Picture, running: [Transfer], repair: Transfer) -> Bool {
-  can_run(known, running, repair)
-    and is_talking(known.hosts, repair.source)
-    and is_talking(known.hosts, repair.target)
-}
-
-pub spec fn is_whole(known: Picture, transfer: Transfer) -> Bool {
-  transfer.block < known.blocks.size and transfer.chunks == known.blocks[transfer.block].chunks
-}
 
 pub type Plan {
   pub readonly known: Picture,
@@ -308,23 +240,6 @@ fn Plan.turns(self, openings: Openings) -> List<Turn> {
   turns
 }
 
-spec fn known_copies(known: Picture, block: BlockId) -> Int {
-  if block < known.blocks.size { known.blocks[block].copies.size } else { 0 }
-}
-
-// Whether the block has the copies and racks that it needs, counting those of retiring nodes.
-spec fn has_enough(known: Picture, block: BlockId) -> Bool {
-  block < known.blocks.size
-    and meets(known.blocks[block].copies.map(held => held.site), known.blocks[block].need)
-}
-
-spec fn is_more_urgent(known: Picture, block: BlockId, other: BlockId) -> Bool {
-  known_copies(known, block) < known_copies(known, other)
-    or (known_copies(known, block) == known_copies(known, other)
-      and not has_enough(known, block)
-      and has_enough(known, other))
-}
-
 spec fn are_accurate(known: Picture, turns: [Turn]) -> Bool {
   every turn in turns {
     turn.copies == known_copies(known, turn.block)
@@ -337,14 +252,6 @@ spec fn cover_all_repairs(known: Picture, running: [Transfer], turns: [Turn]) ->
     if can_start(known, running, repair) {
       any turn in turns { turn.block == repair.block }
     }
-  }
-}
-
-// Among repairs that can start, this one's block has the fewest known copies. If any of those with
-// as few is short of copies or racks, so is this one.
-pub spec fn is_most_urgent(known: Picture, running: [Transfer], repair: Transfer) -> Bool {
-  can_start(known, running, repair) and every other: Transfer {
-    if can_start(known, running, other) { not is_more_urgent(known, other.block, repair.block) }
   }
 }
 
@@ -389,11 +296,5 @@ pub fn Plan.fill(edit self) {
     proof starting_enables_nothing(@known, @transfers, repair)
     @add(repair)
     queue.push(Turn { ..turn, under_way: turn.under_way + 1 }, goes_before)
-  }
-}
-
-proof fn starting_enables_nothing(known: Picture, running: [Transfer], started: Transfer) {
-  claim every repair: Transfer {
-    if can_start(known, running + [started], repair) { can_start(known, running, repair) }
   }
 }

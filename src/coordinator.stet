@@ -5,7 +5,8 @@ import ./messages { Orders, Report, Round, Transfer }
 import ./peer { Peer }
 import ./picture { Picture, is_talking }
 import ./placement { BlockId, NodeId, Positive, meets }
-import ./repair { Plan }
+import ./plan { Plan }
+import ./repair { fill }
 import ./repair_rules { can_run, can_start, is_most_urgent, is_whole }
 import ./survey { reported_copies, survey }
 import ./transfer_rules { is_full_size }
@@ -273,7 +274,7 @@ fn schedule(edit plan: Plan, under_way: [Transfer], edit decisions: List<Decisio
   }
 
   carried = plan.transfers.size
-  plan.fill()
+  fill(edit plan)
   for transfer in plan.transfers[carried..] {
     decisions.push(:started(transfer, plan.known.blocks[transfer.block].copies.size))
   }

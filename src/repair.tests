@@ -7,7 +7,7 @@ fn planned(known: Picture, running: [(Int, Int, Int)] = []) -> List<(Int, Int, I
     _ = plan.carry_over(Transfer { block, chunks: known.blocks[block].chunks, source, target })
   }
 
-  plan.fill()
+  fill(edit plan)
   plan.transfers.map(each => (Int(each.block), Int(each.source), Int(each.target)))
 }
 

@@ -1,3 +1,4 @@
+import ./picture { Picture }
 import ./pictures { add_block, in_racks }
 
 // Returns each transfer as (block, source, target).

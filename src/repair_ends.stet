@@ -1,18 +1,14 @@
 // Decides which node a block's next copy is read from, and which it's written to.
-import ./picture { is_talking }
 import ./placement { BlockId, NodeId }
 import ./plan { Plan }
-import ./repair_rules { is_source, is_target }
+import ./repair_rules { can_start_from, can_start_to }
 
 // The least busy holder.
 pub fn best_source(plan: Plan, block: BlockId) -> NodeId? {
   claim if result is some(node) {
-    is_source(plan.known, plan.transfers, block, node) and is_talking(plan.known.hosts, node)
+    can_start_from(plan.known, plan.transfers, block, node)
   } else {
-    every node: NodeId {
-      not (is_source(plan.known, plan.transfers, block, node)
-        and is_talking(plan.known.hosts, node))
-    }
+    every node: NodeId { not can_start_from(plan.known, plan.transfers, block, node) }
   }
 
   sources = plan.known.blocks[block].copies.filter(held => {
@@ -26,12 +22,9 @@ pub fn best_source(plan: Plan, block: BlockId) -> NodeId? {
 // the fewest blocks. This looks at every node.
 pub fn best_target(plan: Plan, block: BlockId) -> NodeId? {
   claim if result is some(node) {
-    is_target(plan.known, plan.transfers, block, node) and is_talking(plan.known.hosts, node)
+    can_start_to(plan.known, plan.transfers, block, node)
   } else {
-    every node: NodeId {
-      not (is_target(plan.known, plan.transfers, block, node)
-        and is_talking(plan.known.hosts, node))
-    }
+    every node: NodeId { not can_start_to(plan.known, plan.transfers, block, node) }
   }
 
   expected = plan.expected(block)
@@ -39,9 +32,7 @@ pub fn best_target(plan: Plan, block: BlockId) -> NodeId? {
   for node in 0..plan.known.hosts.size {
     invariant every other: NodeId {
       targets.has(other)
-        == (other < node
-          and is_talking(plan.known.hosts, other)
-          and is_target(plan.known, plan.transfers, block, other))
+        == (other < node and can_start_to(plan.known, plan.transfers, block, other))
     }
 
     if not plan.known.hosts[node].is_quiet and plan.would_help(block, expected, node) {

@@ -1,5 +1,5 @@
 // Which repairs may run, which may start and which is the most urgent. These are the terms of the
-// claims. None of this is built, and the code that it judges doesn't call it.
+// claims. None of this is built, so the code that it judges can't share a slip with it.
 import ./messages { Transfer }
 import ./picture { Picture, is_talking }
 import ./placement { BlockId, NodeId, Site, distinct_racks, meets }
@@ -38,7 +38,7 @@ pub spec fn expected_sites(known: Picture, running: [Transfer], block: BlockId) 
     + destinations(known, running, block)
 }
 
-pub spec fn is_source(known: Picture, running: [Transfer], block: BlockId, node: NodeId) -> Bool {
+spec fn is_source(known: Picture, running: [Transfer], block: BlockId, node: NodeId) -> Bool {
   holds(known, block, node) and has_slot(known, running, node)
 }
 
@@ -64,12 +64,30 @@ pub spec fn can_run(known: Picture, running: [Transfer], repair: Transfer) -> Bo
     and is_target(known, running, repair.block, repair.target)
 }
 
-// A quiet node may be long dead, so nothing new is asked of it. But on a lossy network it's often
-// well, and a transfer that was stopped for that might never finish.
+// A repair can start if it can run and neither end is quiet. A quiet node may be long dead, so
+// nothing new is asked of it. But on a lossy network it's often well, and a transfer that was
+// stopped for that might never finish.
 pub spec fn can_start(known: Picture, running: [Transfer], repair: Transfer) -> Bool {
-  can_run(known, running, repair)
-    and is_talking(known.hosts, repair.source)
-    and is_talking(known.hosts, repair.target)
+  can_start_from(known, running, repair.block, repair.source)
+    and can_start_to(known, running, repair.block, repair.target)
+}
+
+pub spec fn can_start_from(
+  known: Picture,
+  running: [Transfer],
+  block: BlockId,
+  node: NodeId,
+) -> Bool {
+  is_source(known, running, block, node) and is_talking(known.hosts, node)
+}
+
+pub spec fn can_start_to(
+  known: Picture,
+  running: [Transfer],
+  block: BlockId,
+  node: NodeId,
+) -> Bool {
+  is_target(known, running, block, node) and is_talking(known.hosts, node)
 }
 
 pub spec fn is_whole(known: Picture, transfer: Transfer) -> Bool {
@@ -101,8 +119,17 @@ pub spec fn is_most_urgent(known: Picture, running: [Transfer], repair: Transfer
   }
 }
 
+// So what's ruled out once in a round stays ruled out.
 pub proof fn starting_enables_nothing(known: Picture, running: [Transfer], started: Transfer) {
   claim every repair: Transfer {
     if can_start(known, running + [started], repair) { can_start(known, running, repair) }
+  }
+
+  claim every block: BlockId {
+    every node: NodeId {
+      if can_start_to(known, running + [started], block, node) {
+        can_start_to(known, running, block, node)
+      }
+    }
   }
 }

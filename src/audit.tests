@@ -1,12 +1,15 @@
 // Checks a running cluster against the rules in NOTES.md, slowly and from the outside. It calls
 // none of the code that plans repairs or trims.
+import ./audit_helpers {
+  fit_in, fit_on, is_enough, is_up, known_holders, nodes_where, racks_of, sent_between,
+}
 import ./cluster { Cluster, Step }
-import ./failure_audit { check_failures, is_up, sent_between }
+import ./failure_audit { check_failures }
 import ./layout { Tick }
 import ./messages { Transfer }
 import ./placement { BlockId, NodeId }
 import ./room { Room }
-import ./room_audit { check_room, fit_in, fit_on }
+import ./room_audit { check_room }
 import ./trim_audit { TrimAudit }
 
 pub type Audit {
@@ -65,19 +68,6 @@ pub fn Audit.step(edit self, edit cluster: Cluster) {
   }
 }
 
-pub fn nodes_where(cluster: Cluster, is_wanted: fn(NodeId) -> Bool) -> List<NodeId> {
-  List.filled_by(cluster.machines.size, id => NodeId(id)).filter(is_wanted)
-}
-
-fn racks_of(cluster: Cluster, nodes: [NodeId]) -> Int {
-  Set.of(nodes.map(node => cluster.scenario.layout.nodes[node].rack)).size
-}
-
-pub fn is_enough(cluster: Cluster, block: BlockId, nodes: [NodeId]) -> Bool {
-  need = cluster.scenario.layout.blocks[block].need
-  nodes.size >= need.copies and racks_of(cluster, nodes) >= need.racks
-}
-
 // Reads from the network which chunks have reached each node since it last lost power or data.
 fn Audit.note_chunks(edit self, before: Cluster, after: Cluster, step: Step) {
   for event in step.events {
@@ -127,13 +117,6 @@ fn Audit.check_known_capacities(edit self, cluster: Cluster) {
     _ = @reported.get_or_insert((id, node.reports_written), node.capacity)
     if peer.sequence > 0 { expect peer.capacity == @reported[(id, peer.sequence)] }
   }
-}
-
-pub fn known_holders(cluster: Cluster, block: BlockId) -> List<NodeId> {
-  nodes_where(cluster, node => {
-    peer = cluster.coordinator.peers[node]
-    peer.standing == :present and peer.blocks.has(block) and not peer.deleting.has(block)
-  })
 }
 
 // The blocks that the coordinator has to count against a node's capacity.

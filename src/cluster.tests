@@ -1,6 +1,6 @@
 import ./audit { Audit, check_settled }
+import ./audit_helpers { size_of }
 import ./network { Conditions }
-import ./room_audit { size_of }
 import ./samples { one_block }
 import ./storms { cramped_storm, resizing_storm, storm }
 
@@ -130,12 +130,12 @@ test "a node that's both off and disconnected needs both mended" {
 
 // The first tick at which node 0, having retired at tick 10, could get the order to delete.
 fn tick_after_trim() -> Tick {
-  var quiet = Cluster.new(one_block([(10, :retire, 0)]))
-  while not quiet.step().events.any(event => event is :decided(:trimmed(_))) {
-    expect not quiet.is_over()
+  var undisturbed = Cluster.new(one_block([(10, :retire, 0)]))
+  while not undisturbed.step().events.any(event => event is :decided(:trimmed(_))) {
+    expect not undisturbed.is_over()
   }
 
-  quiet.now
+  undisturbed.now
 }
 
 // No coordinator could avoid this, since the news of the failure is still on its way.

@@ -1,11 +1,9 @@
 // Checks that a tick's failures did to each node what README.md says, and nothing more.
+import ./audit_helpers { is_up, sent_between }
 import ./cluster { Cluster, Machine, Step }
 import ./network { Message }
 import ./placement { NodeId }
 import ./scenario { Action }
-
-// This doesn't call `is_reachable`, which is among the things being checked.
-pub fn is_up(machine: Machine) -> Bool { machine.is_powered and machine.is_connected }
 
 pub fn check_failures(before: Cluster, after: Cluster, step: Step) {
   due = before.scenario.incidents.filter(incident => incident.at == step.at)
@@ -40,11 +38,6 @@ pub fn check_failures(before: Cluster, after: Cluster, step: Step) {
 fn is_left_on(was_on: Bool, actions: [Action], on: Action, off: Action) -> Bool {
   last = actions.last_where(action => action == on or action == off) else return was_on
   last == on
-}
-
-pub fn sent_between(before: Cluster, after: Cluster) -> List<Message> {
-  latest = before.network.in_flight.unordered().map(sent => sent.serial).max() else 0
-  after.network.in_flight.unordered().filter(sent => sent.serial > latest).map(sent => sent.message)
 }
 
 fn is_from(message: Message, node: NodeId) -> Bool {

@@ -2,7 +2,7 @@
 import ./picture { Block, Host, KnownCopy, Picture }
 import ./placement { Need, NodeId, Positive, RackId, Site }
 
-pub fn in_racks(racks: [RackId], transfer_limit: Positive = 1) -> Picture {
+pub fn hosts_in_racks(racks: [RackId], transfer_limit: Positive = 1) -> Picture {
   hosts = racks.map(rack => Host {
     rack,
     transfer_limit,

@@ -1,5 +1,5 @@
 import ./picture { Picture }
-import ./pictures { add_block, in_racks }
+import ./pictures { add_block, hosts_in_racks }
 
 // Returns each transfer as (block, source, target).
 fn planned(known: Picture, running: [(Int, Int, Int)] = []) -> List<(Int, Int, Int)> {
@@ -13,14 +13,14 @@ fn planned(known: Picture, running: [(Int, Int, Int)] = []) -> List<(Int, Int, I
 }
 
 test "the block with the fewest known copies goes first" {
-  var known = in_racks([0, 1, 2])
+  var known = hosts_in_racks([0, 1, 2])
   add_block(edit known, [0, 1], 3, 1)
   add_block(edit known, [1], 3, 1)
   expect planned(known) == [(1, 1, 0)]
 }
 
 test "a block that can't start doesn't hold up one that can" {
-  var known = in_racks([0, 1, 2, 3, 4])
+  var known = hosts_in_racks([0, 1, 2, 3, 4])
   add_block(edit known, [], 3, 1)
   add_block(edit known, [0], 2, 1)
   add_block(edit known, [0], 2, 1)
@@ -29,21 +29,21 @@ test "a block that can't start doesn't hold up one that can" {
 }
 
 test "an unfinished copy doesn't make a block less urgent" {
-  var known = in_racks([0, 1, 2], transfer_limit: 2)
+  var known = hosts_in_racks([0, 1, 2], transfer_limit: 2)
   add_block(edit known, [0, 1], 3, 1)
   add_block(edit known, [0], 3, 1)
   expect planned(known, [(1, 0, 1)]) == [(1, 0, 1), (1, 0, 2), (0, 1, 2)]
 }
 
 test "equally endangered blocks get one repair each before any gets two" {
-  var known = in_racks([0, 1, 2], transfer_limit: 2)
+  var known = hosts_in_racks([0, 1, 2], transfer_limit: 2)
   add_block(edit known, [0], 3, 1)
   add_block(edit known, [0], 3, 1)
   expect planned(known) == [(0, 0, 1), (1, 0, 2)]
 }
 
 test "a tie goes to fewer transfers under way, then to fewer racks, then to the earlier block" {
-  var known = in_racks([0, 0, 1, 2, 3], transfer_limit: 9)
+  var known = hosts_in_racks([0, 0, 1, 2, 3], transfer_limit: 9)
   add_block(edit known, [0, 1], 4, 1)
   add_block(edit known, [0, 2], 3, 1)
   add_block(edit known, [0, 2], 3, 1)
@@ -52,7 +52,7 @@ test "a tie goes to fewer transfers under way, then to fewer racks, then to the 
 }
 
 test "a short block goes before a safe one with as many copies, even with a transfer under way" {
-  var known = in_racks([0, 1, 2, 3, 4], transfer_limit: 9)
+  var known = hosts_in_racks([0, 1, 2, 3, 4], transfer_limit: 9)
   known.hosts[0].is_retiring = true
   add_block(edit known, [0, 1], 2, 2)
   add_block(edit known, [1, 2], 4, 2)
@@ -61,7 +61,7 @@ test "a short block goes before a safe one with as many copies, even with a tran
 }
 
 test "a copy is read from the least busy holder, and written to the emptiest node" {
-  var known = in_racks([0, 1, 2, 3], transfer_limit: 2)
+  var known = hosts_in_racks([0, 1, 2, 3], transfer_limit: 2)
   known.hosts[2].stored = 5
   add_block(edit known, [0, 1], 3, 1)
   add_block(edit known, [0, 1], 3, 1)
@@ -69,7 +69,7 @@ test "a copy is read from the least busy holder, and written to the emptiest nod
 }
 
 test "a copy goes to a new rack if one is free, and otherwise to an old one" {
-  var known = in_racks([0, 0, 1])
+  var known = hosts_in_racks([0, 0, 1])
   add_block(edit known, [0], 2, 2)
   expect planned(known) == [(0, 0, 2)]
 
@@ -78,7 +78,7 @@ test "a copy goes to a new rack if one is free, and otherwise to an old one" {
 }
 
 test "a block with enough copies in too few racks is only copied to a new rack" {
-  var known = in_racks([0, 0, 0, 1], transfer_limit: 9)
+  var known = hosts_in_racks([0, 0, 0, 1], transfer_limit: 9)
   add_block(edit known, [0, 1], 2, 2)
   expect planned(known) == [(0, 0, 3)]
 
@@ -87,7 +87,7 @@ test "a block with enough copies in too few racks is only copied to a new rack" 
 }
 
 test "a retiring node is copied from, and never to" {
-  var known = in_racks([0, 1, 2])
+  var known = hosts_in_racks([0, 1, 2])
   known.hosts[0].is_retiring = true
   known.hosts[1].is_retiring = true
   add_block(edit known, [0], 1, 1)
@@ -95,13 +95,13 @@ test "a retiring node is copied from, and never to" {
 }
 
 test "a transfer ends when it has finished, lost its source or isn't needed" {
-  var known = in_racks([0, 1, 2])
+  var known = hosts_in_racks([0, 1, 2])
   add_block(edit known, each([0, 1], [], [0, 2]), 2, 2)
   expect planned(known, [(0, 0, 1)]).is_empty()
 }
 
 test "a block has to fit, and one that fits nowhere holds up no other" {
-  var known = in_racks([0, 1, 2], transfer_limit: 9)
+  var known = hosts_in_racks([0, 1, 2], transfer_limit: 9)
   known.hosts[1].room = :limited(0)
   known.hosts[2].room = :limited(5)
   add_block(edit known, [0], 2, 1, chunks: 6)
@@ -110,7 +110,7 @@ test "a block has to fit, and one that fits nowhere holds up no other" {
 }
 
 test "a new rack comes before the most free room, and that before the fewest blocks" {
-  var known = in_racks([0, 0, 1, 1], transfer_limit: 9)
+  var known = hosts_in_racks([0, 0, 1, 1], transfer_limit: 9)
   known.hosts[2].room = :limited(4)
   known.hosts[3].room = :limited(6)
   known.hosts[3].stored = 5
@@ -119,7 +119,7 @@ test "a new rack comes before the most free room, and that before the fewest blo
 }
 
 test "unlimited nodes have more room than any other, and tie with each other" {
-  var known = in_racks([0, 1, 1, 1], transfer_limit: 9)
+  var known = hosts_in_racks([0, 1, 1, 1], transfer_limit: 9)
   known.hosts[1].room = :limited(Int.max_value())
   known.hosts[2].stored = 2
   known.hosts[3].stored = 1
@@ -128,14 +128,14 @@ test "unlimited nodes have more room than any other, and tie with each other" {
 }
 
 test "transfers under way get room first and in order, and one that no longer fits ends" {
-  var known = in_racks([0, 1], transfer_limit: 9)
+  var known = hosts_in_racks([0, 1], transfer_limit: 9)
   known.hosts[1].room = :limited(5)
   for chunks in [2, 3, 3, 2] { add_block(edit known, [0], 2, 2, chunks) }
   expect planned(known, [(2, 0, 1), (1, 0, 1), (3, 0, 1)]) == [(2, 0, 1), (3, 0, 1)]
 }
 
 test "a block that only a quiet node would do for waits, and holds up no other" {
-  var known = in_racks([0, 0, 0, 1], transfer_limit: 9)
+  var known = hosts_in_racks([0, 0, 0, 1], transfer_limit: 9)
   known.hosts[3].is_quiet = true
   add_block(edit known, [3], 2, 2)
   add_block(edit known, [0, 1], 2, 2)

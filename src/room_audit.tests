@@ -1,23 +1,9 @@
 // Checks the use of each disk, by adding up its blocks afresh. It calls none of the code that keeps
 // track of room.
+import ./audit_helpers { fit_on, is_up, size_of }
 import ./cluster { Cluster, Event, Step }
-import ./failure_audit { is_up }
 import ./node { Node }
 import ./placement { BlockId, NodeId }
-import ./room { Room }
-
-pub fn size_of(cluster: Cluster, blocks: [BlockId]) -> Int {
-  blocks.sum(block => cluster.scenario.layout.blocks[block].chunks)
-}
-
-pub fn fit_in(cluster: Cluster, capacity: Room, blocks: [BlockId]) -> Bool {
-  :limited(chunks) = capacity else return true
-  size_of(cluster, blocks) <= chunks
-}
-
-pub fn fit_on(cluster: Cluster, node: NodeId, blocks: [BlockId]) -> Bool {
-  fit_in(cluster, cluster.machines[node].node.capacity, blocks)
-}
 
 // Replays the tick's incidents on one node, to find its capacity and what's logged for each resize.
 // Returns the unfinished copies that they leave.

@@ -1,5 +1,5 @@
 import random
-import ./pictures { add_block, in_racks }
+import ./pictures { add_block, hosts_in_racks }
 import ./placement { RackId }
 
 const no_limits = [Room.unlimited; 4]
@@ -12,7 +12,7 @@ fn trimmed(known: Picture, free_room: [Room] = no_limits) -> List<NodeId> {
 }
 
 test "a copy goes from the most crowded rack, and there from the fullest node" {
-  var known = in_racks([0, 1, 1, 2])
+  var known = hosts_in_racks([0, 1, 1, 2])
   known.hosts[0].stored = 9
   known.hosts[2].stored = 5
   add_block(edit known, [0, 1, 2, 3], 3, 2)
@@ -20,7 +20,7 @@ test "a copy goes from the most crowded rack, and there from the fullest node" {
 }
 
 test "the least free room comes after retirement and the crowded rack, and before the most blocks" {
-  var known = in_racks([0, 1, 1, 2])
+  var known = hosts_in_racks([0, 1, 1, 2])
   known.hosts[2].stored = 5
   add_block(edit known, [0, 1, 2, 3], 3, 2)
   free_room: List<Room> = [
@@ -37,7 +37,7 @@ test "the least free room comes after retirement and the crowded rack, and befor
 }
 
 test "a block with just enough copies, or too few racks, is left alone" {
-  var known = in_racks([0, 0, 0, 1])
+  var known = hosts_in_racks([0, 0, 0, 1])
   add_block(edit known, [0, 3], 2, 2)
   add_block(edit known, [0, 1, 2], 2, 2)
   add_block(edit known, [], 1, 1)
@@ -45,7 +45,7 @@ test "a block with just enough copies, or too few racks, is left alone" {
 }
 
 test "a retiring node's copy goes first, but only when the others are enough" {
-  var known = in_racks([0, 1, 1, 2])
+  var known = hosts_in_racks([0, 1, 1, 2])
   known.hosts[0].is_retiring = true
   add_block(edit known, [0, 1, 2], 2, 2)
   expect trimmed(known).is_empty()
@@ -55,7 +55,7 @@ test "a retiring node's copy goes first, but only when the others are enough" {
 }
 
 test "a trim waits until the remaining copies have been reported again" {
-  var known = in_racks([0, 1, 2]), trimmer = Trimmer.new()
+  var known = hosts_in_racks([0, 1, 2]), trimmer = Trimmer.new()
   add_block(edit known, [0, 1, 2], 2, 2)
   expect trimmer.decide(known, no_limits, 5).is_empty()
 
@@ -69,7 +69,7 @@ test "a trim waits until the remaining copies have been reported again" {
 }
 
 test "a surplus that comes back has to be confirmed again" {
-  var surplus = in_racks([0, 1]), exact = in_racks([0, 1]), trimmer = Trimmer.new()
+  var surplus = hosts_in_racks([0, 1]), exact = hosts_in_racks([0, 1]), trimmer = Trimmer.new()
   add_block(edit surplus, [0, 1], 1, 1)
   add_block(edit exact, [0], 1, 1)
   for at, known in [surplus, exact, surplus, surplus] {
@@ -78,7 +78,7 @@ test "a surplus that comes back has to be confirmed again" {
 }
 
 test "a quiet node's copy doesn't go toward the racks that a trim must leave" {
-  var known = in_racks([0, 0, 0, 1]), trimmer = Trimmer.new()
+  var known = hosts_in_racks([0, 0, 0, 1]), trimmer = Trimmer.new()
   add_block(edit known, [0, 1, 2, 3], 2, 2)
   expect trimmer.decide(known, no_limits, 1).is_empty()
 
@@ -112,7 +112,7 @@ test "the copy that goes is the first choice of those that can be spared" (seed:
   var rng = random.new(seed)
   nodes = rng.between(1, each(6, 150))
   racks = rng.between(1, nodes)
-  var known = in_racks(List.filled_by(nodes, _ => RackId(rng.below(racks))))
+  var known = hosts_in_racks(List.filled_by(nodes, _ => RackId(rng.below(racks))))
   retiring = rng.below(3)
   for edit host in known.hosts {
     host.is_retiring = rng.below(nodes) < retiring

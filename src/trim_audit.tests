@@ -1,8 +1,7 @@
 // Checks each trim against what was really on the disks. It works out for itself when a surplus was
 // noticed, and goes by ticks and not by the round numbers that the coordinator relies on.
-import ./audit { is_enough, known_holders, nodes_where }
+import ./audit_helpers { is_enough, is_up, known_holders, nodes_where }
 import ./cluster { Cluster, Step }
-import ./failure_audit { is_up }
 import ./layout { Tick }
 import ./placement { BlockId, NodeId }
 

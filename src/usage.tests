@@ -1,8 +1,7 @@
-import ./audit { nodes_where }
-import ./failure_audit { is_up }
+import ./audit_helpers { fit_on, is_up, nodes_where, size_of }
 import ./layout { Tick }
 import ./room { Room }
-import ./room_audit { check_room, fit_on, size_of }
+import ./room_audit { check_room }
 import ./samples { one_block }
 import ./scenario { Action }
 import ./storms { cramped_storm, resizing_storm }

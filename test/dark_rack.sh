@@ -5,22 +5,19 @@ set -eu
 # repaired looks at every node in every round.
 ulimit -t 90
 
-awk 'BEGIN {
-  printf "{\"ticks\": 3000, \"racks\": ["
-  for (rack = 0; rack < 3; rack++) {
-    printf "%s{\"name\": \"r%d\", \"nodes\": [\"n%d\"", (rack ? "," : ""), rack, rack
-    for (node = rack + 3; node < 999; node += 3) printf ",\"n%d\"", node
-    printf "]}"
-  }
+awk -f "$(dirname "$0")/scenario.awk" -f - > scenario.json <<'END'
+  BEGIN {
+    set("ticks", 3000)
+    deal_nodes(999, 3)
+    for (block = 0; block < 50000; block++) {
+      add_block(1, 3, 3)
+      for (node = block; node < block + 3; node++) add_copy("n" node % 999)
+    }
 
-  printf "], \"blocks\": ["
-  for (block = 0; block < 50000; block++) {
-    printf "%s{\"name\": \"b%d\", \"racks\": 3, ", (block ? "," : ""), block
-    printf "\"on\": [\"n%d\", \"n%d\", \"n%d\"]}", block % 999, (block + 1) % 999, (block + 2) % 999
+    add_event(10, "power_off", "rack", "r0")
+    print_scenario()
   }
-
-  printf "], \"events\": [{\"at\": 10, \"action\": \"power_off\", \"rack\": \"r0\"}]}"
-}' > scenario.json
+END
 
 code=0
 "$PROGRAM" scenario.json --log > out || code=$?

@@ -8,33 +8,27 @@ ulimit -t 30
 # The arguments are awk's, and change the defaults below.
 scenario() {
   awk -v nodes=3 -v blocks=1 -v size=1 -v limit=2 -v ticks=60 -v retire=0 -v cuts=0 \
-    -v capacity=0 "$@" 'BEGIN {
-    printf "{\"ticks\": %d, \"transfer_limit\": %d, \"racks\": [", ticks, limit
-    for (rack = 0; rack < 3; rack++) {
-      printf "%s{\"name\": \"r%d\", \"nodes\": [\"n%d\"", (rack ? "," : ""), rack, rack
-      for (node = rack + 3; node < nodes; node += 3) printf ",\"n%d\"", node
-      printf "]}"
-    }
-
-    printf "], \"blocks\": ["
+    -v capacity=0 "$@" -f "$(dirname "$0")/scenario.awk" -f - > scenario.json <<'END'
+  BEGIN {
+    set("ticks", ticks)
+    set("transfer_limit", limit)
+    if (capacity) set("capacity", capacity)
+    deal_nodes(nodes, 3)
     for (block = 0; block < blocks; block++) {
-      printf "%s{\"name\": \"b%d\", \"size\": %d, ", (block ? "," : ""), block, size
-      printf "\"copies\": 2, \"on\": [\"n0\"]}"
+      add_block(size, 2)
+      add_copy("n0")
     }
 
-    printf "], \"events\": [{\"at\": 0, \"action\": \"%s\", ", (retire ? "retire" : "power_on")
-    printf "\"node\": \"n0\"}"
-    for (at = 0; at < 2 * cuts; at++) {
-      printf ",{\"at\": %d, \"action\": \"power_%s\", \"node\": \"n0\"}", at, (at % 2 ? "on" : "off")
-    }
-
-    printf "]%s}", (capacity ? ", \"capacity\": " capacity : "")
-  }'
+    add_event(0, retire ? "retire" : "power_on", "node", "n0")
+    for (at = 0; at < 2 * cuts; at++) add_event(at, at % 2 ? "power_on" : "power_off", "node", "n0")
+    print_scenario()
+  }
+END
 }
 
 # The exit code is 0 only if every block has been repaired.
 ends_safe() {
-  scenario "$@" > scenario.json
+  scenario "$@"
   "$PROGRAM" scenario.json > out || { echo "exit code $? with $*"; exit 1; }
 }
 

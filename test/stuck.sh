@@ -11,34 +11,34 @@ set -eu
 #   hub           has a third copy of every block
 scenario() {
   awk -v racks=3 -v copies=2 -v spread=2 -v action=power_on -v rack=r0 -v spared=n1 \
-    -v missing_after=20 -v roomy=. -v hub= "$@" 'BEGIN {
-    printf "{\"ticks\": 1000, \"missing_after\": %d, \"racks\": [", missing_after
-    for (r = 0; r < racks; r++) {
-      printf "%s{\"name\": \"r%d\", \"nodes\": [\"n%d\"", (r ? "," : ""), r, r
-      for (node = r + racks; node < 3000; node += racks) printf ",\"n%d\"", node
-      printf "]}"
-    }
-
-    printf "], \"blocks\": ["
+    -v missing_after=20 -v roomy=. -v hub= "$@" \
+    -f "$(dirname "$0")/scenario.awk" -f - > scenario.json <<'END'
+  BEGIN {
+    set("ticks", 1000)
+    set("missing_after", missing_after)
+    deal_nodes(3000, racks)
     for (block = 0; block < 10000; block++) {
-      node = 3 * (block % 999) + 4
       size = 4 - int(block / 3334)
-      held[node] += size
-      held[node + 1] += size
-      printf "%s{\"name\": \"b%d\", \"size\": %d, ", (block ? "," : ""), block, size
-      printf "\"copies\": %d, \"racks\": %d, ", copies, spread
-      printf "\"on\": [\"n%d\", \"n%d\"%s]}", node, node + 1, (hub ? ", \"" hub "\"" : "")
+      add_block(size, copies, spread)
+      first = 3 * (block % 999) + 4
+      for (node = first; node <= first + 1; node++) {
+        add_copy("n" node)
+        held[node] += size
+      }
+
+      if (hub) add_copy(hub)
     }
 
-    printf "], \"capacities\": {"
     for (node = 0; node < 3000; node++) {
       room = ("n" node ~ roomy || "r" node % racks ~ roomy) ? 100000 : 1
-      printf "%s\"n%d\": %d", (node ? "," : ""), node, held[node] + room
+      set_capacity("n" node, held[node] + room)
     }
 
-    printf "}, \"events\": [{\"at\": 5, \"action\": \"%s\", \"rack\": \"%s\"},", action, rack
-    printf "{\"at\": 5, \"action\": \"power_on\", \"node\": \"%s\"}]}", spared
-  }' > scenario.json
+    add_event(5, action, "rack", rack)
+    add_event(5, "power_on", "node", spared)
+    print_scenario()
+  }
+END
 }
 
 scenario

@@ -8,26 +8,20 @@ ulimit -t 15
 # The arguments are awk's, and change the defaults below.
 scenario() {
   awk -v nodes=1000 -v racks=10 -v blocks=1 -v copies=3 -v spread=2 -v ticks=1000 \
-    -v action= "$@" 'BEGIN {
-    printf "{\"ticks\": %d, \"network\": {\"min_delay\": 1, \"max_delay\": 1}, \"racks\": [", ticks
-    for (rack = 0; rack < racks; rack++) {
-      printf "%s{\"name\": \"r%d\", \"nodes\": [\"n%d\"", (rack ? "," : ""), rack, rack
-      for (node = rack + racks; node < nodes; node += racks) printf ",\"n%d\"", node
-      printf "]}"
-    }
-
-    printf "], \"blocks\": ["
+    -v action= "$@" -f "$(dirname "$0")/scenario.awk" -f - > scenario.json <<'END'
+  BEGIN {
+    set("ticks", ticks)
+    fix_delay(1)
+    deal_nodes(nodes, racks)
     for (block = 0; block < blocks; block++) {
-      printf "%s{\"name\": \"b%d\", ", (block ? "," : ""), block
-      printf "\"copies\": %d, \"racks\": %d, \"on\": [\"n0\"", copies, spread
-      for (node = 1; node < nodes; node++) printf ",\"n%d\"", node
-      printf "]}"
+      add_block(1, copies, spread)
+      for (node = 0; node < nodes; node++) add_copy("n" node)
     }
 
-    printf "], \"events\": ["
-    if (action) printf "{\"at\": 0, \"action\": \"%s\", \"rack\": \"r0\"}", action
-    printf "]}"
-  }' > scenario.json
+    if (action) add_event(0, action, "rack", "r0")
+    print_scenario()
+  }
+END
 }
 
 # The first two arguments are the exit code and the number of trims.

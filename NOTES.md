@@ -51,14 +51,14 @@ These are the ones that neither SPEC.md nor README.md gives.
   order they started. Unlimited nodes have more than any other, and tie with each other.
 - An exact fit will do, for a copy or a resize. A block that fits nowhere holds up no other.
 - An unfinished copy takes up room only from when its node first asks for a chunk.
-- A copy is canceled while its node's latest orders don't tell it to fetch that block from any source. So
-  one that the coordinator has stopped isn't canceled until those orders arrive. Unless the node has
-  dropped the copy, it goes on from the chunks that it has if it's told to fetch that block again.
+- A copy that the coordinator has stopped isn't canceled until those orders reach its node, and a change
+  of source doesn't cancel it. Unless the node has dropped a canceled copy, it goes on from the chunks
+  that it has if it's told to fetch that block again.
 - A node begins its copies in the order they were started. One that waits for room is tried again each
   tick, holds up no other and still counts toward the transfer limits.
 - A retiring node can be resized.
 
-### Events and the timeline
+### Scenarios and the timeline
 
 - Events in the same tick happen in the scenario's order, before anything else in that tick. One that
   changes nothing, such as powering on a running node, is allowed. A message that's already on its way
@@ -66,7 +66,6 @@ These are the ones that neither SPEC.md nor README.md gives.
 - A wiped node keeps its name, its report count and the number of its latest orders.
 - The timeline shows the state at the end of each tick, and a column shows the worst of its ticks.
   Its digit is the fewest copies that the block had while endangered. A retiring node's copies count.
-  Blocks that were always safe are left out.
 - A scenario is refused if it has an unknown field, a name that's repeated, unknown or not one word, an
   empty rack, an event after the last tick, a need that the whole layout couldn't meet, or a
   `missing_after` that isn't above `report_every`. A block may start with too few copies, or none.

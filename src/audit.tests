@@ -1,5 +1,5 @@
-// Checks a running cluster against the rules in NOTES.md, slowly and from the outside. It calls
-// none of the code that plans repairs or trims.
+// Checks a running cluster against the rules in README.md and NOTES.md, slowly and from the
+// outside. It calls none of the code that plans repairs or trims.
 import ./audit_helpers {
   fit_in, fit_on, is_enough, is_up, known_holders, nodes_where, racks_of, sent_between,
 }

@@ -22,6 +22,12 @@ examples=$(dirname "$0")/../examples
 expect_exit 0 "$PROGRAM" "$examples/rack-outage.json"
 diff "$examples/rack-outage.out" out
 
+# README.md's first scenario runs as it's shown.
+readme=$(dirname "$0")/../README.md
+sed -n '/^tmp\/main --log <</,/^END$/p' "$readme" | sed '1d;$d' > scenario.json
+expect_exit 0 "$PROGRAM" --log < scenario.json
+sed -n '/^```text$/,/^```$/p' "$readme" | sed '1d;$d' | diff - out
+
 expect_exit 2 "$PROGRAM" missing
 expect_text err 'no such file or folder'
 

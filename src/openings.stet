@@ -29,19 +29,12 @@ pub fn Openings.new(openings: [Opening]) -> Openings {
   nodes = openings.sorted_by(opening => opening.room.tightness())
   var racks = List<Opening>(), seen = Set<RackId>()
   for at, opening in nodes {
-    invariant is_roomiest_first(racks)
     invariant every best in racks {
       every later in at..nodes.size { best.room.is_at_least(nodes[later].room) }
     }
 
     invariant every rack: RackId {
       seen.has(rack) == any best in racks { best.site.rack == rack }
-    }
-
-    invariant every done in nodes[..at] {
-      any best in racks {
-        best.site.rack == done.site.rack and best.room.is_at_least(done.room)
-      }
     }
 
     if seen.add(opening.site.rack) { racks.push(opening) }

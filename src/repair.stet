@@ -24,6 +24,8 @@ pub fn fill(edit plan: Plan) {
   loop {
     invariant is_heap(queue.items(), goes_before) and show_true_urgency(plan.known, queue.items())
     invariant cover_all_repairs(plan.known, plan.transfers, queue.items())
+
+    // A repair only uses up slots and room, so old openings still have every target.
     invariant cover_all_targets(plan.known, plan.transfers, openings)
 
     // Each repair that's been added so far was the most urgent at its turn.
